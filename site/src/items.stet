@@ -1,0 +1,30 @@
+// The found objects that decorate a stage.
+
+pub type Color = blue | white | red | yellow | green
+pub type Bulk = small | medium | large
+
+pub table Kind | noun: Str    | plural: Str   | nights_fresh: Int? {
+  berry        | "berry"      | "berries"     | 4
+  flower       | "flower"     | "flowers"     | 3
+  shell        | "shell"      | "shells"      | none
+  cap          | "bottle cap" | "bottle caps" | none
+  feather      | "feather"    | "feathers"    | none
+}
+
+// All that a bird can see of a fresh object.
+pub data Look { kind: Kind, color: Color, bulk: Bulk }
+
+pub data Item { key id: Int, look: Look, nights_out: Int = 0 }
+
+pub fn Look.name(self) -> Text { "{@bulk.name} {@color.name} {@kind.noun}" }
+
+pub fn Item.is_wilted(self) -> Bool {
+  @look.kind.nights_fresh is some(limit) and @nights_out >= limit
+}
+
+pub fn Item.name(self) -> Text {
+  if @is_wilted() { "wilted {@look.name()}" } else { @look.name() }
+}
+
+// Returns the item as it is after one more night in the open.
+pub fn Item.aged(self) -> Item { Item { ..self, nights_out: @nights_out + 1 } }

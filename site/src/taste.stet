@@ -1,0 +1,87 @@
+// A bird's taste, which gives every arrangement a score.
+import random { Rng }
+import ./ground { Ground }
+import ./items { Bulk, Color, Item, Kind }
+import ./places { Place, Row, Spot, Wedge, basket_start, column_count, stage_size }
+
+const eyesore_cost = 12
+const points_for_showing = 1
+const points_for_wedge = 5
+const points_for_row = 4
+const points_for_treasure = 3
+const points_for_pair = 1
+
+// Where a color belongs. A color with no wedge belongs on the heap.
+pub type Home = Wedge?
+
+// How soon the objects should grow, on the way out from the avenue.
+pub type Slope = late | even | early
+
+pub table bulk_for(slope: Slope, row: Row) -> Bulk {
+  _      | 0 => :small
+  :late  | 1 => :small
+  _      | 1 => :medium
+  :early | 2 => :large
+  _      | 2 => :medium
+  _      | _ => :large
+}
+
+// No bird wants anything larger in front of something smaller.
+claim every slope: Slope {
+  every row in 1..places.row_count { Int(bulk_for(slope, row - 1)) <= Int(bulk_for(slope, row)) }
+}
+
+// `colors` has the color of each wedge, from left to right. He can't stand the one that's left out.
+pub data Taste { colors: [Color; 4], slope: Slope, treasure: Kind }
+
+pub fn draw_taste(edit rng: Rng) -> Taste {
+  colors = rng.sample(Color.all, 4)
+  Taste {
+    colors: [colors[0], colors[1], colors[2], colors[3]],
+    slope: Slope.all[rng.below(Slope.all.size)],
+    treasure: Kind.all[rng.below(Kind.all.size)],
+  }
+}
+
+pub fn Taste.color_for(self, wedge: Wedge) -> Color { @colors[Int(wedge)] }
+
+pub fn Taste.home_of(self, color: Color) -> Home {
+  Wedge.all.first_where(wedge => @color_for(wedge) == color)
+}
+
+pub fn Taste.dislikes(self, item: Item) -> Bool {
+  item.is_wilted() or not @colors.has(item.look.color)
+}
+
+// He judges the stage and the gift leaf, and never looks in the basket.
+pub fn Taste.score(self, ground: Ground) -> Int {
+  var total = 0
+  for place in 0..basket_start { total += @points_at(ground, place) }
+
+  total
+}
+
+pub fn Taste.points_at(self, ground: Ground, place: Place) -> Int {
+  item = ground.at(place) else return 0
+  if @dislikes(item) { return -eyesore_cost }
+  spot = Spot.of(place) else return 0
+  @fit(item, spot) + points_for_pair * pairs_from(ground, spot, item.look.color)
+}
+
+fn Taste.fit(self, item: Item, spot: Spot) -> Int {
+  var points = points_for_showing
+  if item.look.color == @color_for(places.wedge_of(spot)) { points += points_for_wedge }
+  if item.look.bulk == bulk_for(@slope, places.row_of(spot)) { points += points_for_row }
+  if item.look.kind == @treasure { points += points_for_treasure }
+  points
+}
+
+// Only the neighbors to the right and behind are looked at, so that each pair counts once.
+fn pairs_from(ground: Ground, spot: Spot, color: Color) -> Int {
+  has_right = places.column_of(spot) < column_count - 1
+  has_behind = spot + column_count < stage_size
+  var pairs = 0
+  if has_right and ground.fresh_look(spot + 1)?.color == color { pairs += 1 }
+  if has_behind and ground.fresh_look(spot + column_count)?.color == color { pairs += 1 }
+  pairs
+}

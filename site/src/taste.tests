@@ -1,0 +1,36 @@
+import ./samples { ground_of, item, sample_taste }
+
+fn score_of(layout: [(Place, Item)]) -> Int { sample_taste.score(ground_of(layout)) }
+
+test "an object earns points for its wedge, its row and its kind" {
+  expect score_of([]) == 0
+  expect score_of([(31, item(:small, :blue, :shell))]) == 1
+  expect score_of([(24, item(:small, :blue, :shell))]) == 6
+  expect score_of([(7, item(:small, :blue, :shell))]) == 5
+  expect score_of([(0, item(:small, :blue, :shell))]) == 10
+  expect score_of([(0, item(:small, :blue, :feather))]) == 13
+}
+
+test "neighbors of one color earn a point, but not across the ends of two rows" {
+  (small, medium) = (item(:small, :blue, :cap), item(:medium, :blue, :cap))
+  expect score_of([(0, small), (1, small)]) == 21
+  expect score_of([(0, small), (8, medium)]) == 21
+  expect score_of([(0, small), (9, medium)]) == 20
+  expect score_of([(7, small), (8, medium)]) == 15
+}
+
+test "the wrong color and a wilted object are eyesores, except in the basket" {
+  expect score_of([(0, item(:small, :green, :feather))]) == -12
+  expect score_of([(0, item(:small, :blue, :flower, nights_out: 2))]) == 10
+  expect score_of([(0, item(:small, :blue, :flower, nights_out: 3))]) == -12
+  expect score_of([(0, item(:small, :blue, :shell, nights_out: 99))]) == 10
+  expect score_of([(33, item(:small, :green, :cap))]) == -12
+  expect score_of([(33, item(:small, :blue, :cap)), (34, item(:small, :green, :cap))]) == 0
+}
+
+test "every bird gives four colors a wedge each, and has no use for the fifth" (seed: u32) {
+  var rng = random.new(seed)
+  drawn = draw_taste(edit rng)
+  expect Color.all.count(color => drawn.home_of(color) is none) == 1
+  expect Wedge.all.all(wedge => drawn.home_of(drawn.color_for(wedge)) == wedge)
+}
