@@ -55,6 +55,8 @@ pub fn Taste.dislikes(self, item: Item) -> Bool {
 
 // He judges the stage and the gift leaf, and never looks in the basket.
 pub fn Taste.score(self, ground: Ground) -> Int {
+  claim result == range_list(0, basket_start).sum(place => @points_at(ground, place))
+
   var total = 0
   for place in 0..basket_start { total += @points_at(ground, place) }
 

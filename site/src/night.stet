@@ -1,0 +1,44 @@
+// One night's work.
+import ./ground { Ground }
+import ./items { Item }
+import ./moves { Move, best_move, is_content }
+import ./taste { Taste }
+
+pub const moves_per_night = 3
+
+// `grounds` has the ground at dusk, and then after each move.
+pub type Night { pub readonly grounds: List<Ground>, pub readonly moves: List<Move> }
+  claim @moves.size <= moves_per_night and @grounds.size == @moves.size + 1
+  // Nothing changes in the night except by those moves.
+  claim every i, move in @moves {
+    move.is_possible(@grounds[i]) and @grounds[i + 1] == move.applied_to(@grounds[i])
+  }
+
+pub fn Night.dusk(self) -> Ground { @grounds[0] }
+
+pub fn Night.dawn(self) -> Ground { @grounds[@moves.size] }
+
+pub fn Night.rejected(self) -> List<Item> {
+  @moves.filter(move => move.to is none).map(move => move.item)
+}
+
+pub fn Night.only_improves(self, taste: Taste) -> Bool {
+  every i in 0..@moves.size { taste.score(@grounds[i + 1]) > taste.score(@grounds[i]) }
+}
+
+pub fn tidy(taste: Taste, dusk: Ground) -> Night {
+  claim result.dusk() == dusk and result.only_improves(taste)
+
+  // He only stops early when he can find nothing to improve.
+  claim result.moves.size == moves_per_night or is_content(taste, result.dawn())
+  claim every move in result.moves { move.to is not none or taste.dislikes(move.item) }
+
+  var grounds: List<Ground> = [dusk], made = List<Move>()
+  while made.size < moves_per_night {
+    move = best_move(taste, grounds[made.size]) else break
+    grounds.push(move.applied_to(grounds[made.size]))
+    made.push(move)
+  }
+
+  Night { grounds, moves: made }
+}
