@@ -22,6 +22,10 @@ pub fn Ground.at(self, place: Place) -> Item? { @places[place] }
 
 pub fn Ground.holds(self, id: Int) -> Bool { @places.any(item => item?.id == id) }
 
+pub fn Ground.has_ids_below(self, limit: Int) -> Bool {
+  @places.all(held => if held is some(item) { item.id < limit } else { true })
+}
+
 // Puts a new object in a place, or with none empties it.
 pub fn Ground.put(edit self, place: Place, item: Item?) {
   proved require if item is some(new) { not @holds(new.id) }

@@ -12,7 +12,16 @@ pub fn Move.is_possible(self, ground: Ground) -> Bool {
   @from < basket_start and ground.at(@from) == @item and is_free
 }
 
+pub fn Move.throws_out(self, id: Int) -> Bool { @to is none and @item.id == id }
+
 pub fn Move.applied_to(self, ground: Ground) -> Ground {
+  // A move adds no object, and takes away only the one that goes to the heap.
+  claim if @is_possible(ground) {
+    every id: Int {
+      result.holds(id) == (ground.holds(id) and not @throws_out(id))
+    }
+  }
+
   var after = ground
   match @to {
     some(spot) => after.swap(@from, spot)

@@ -33,8 +33,20 @@ pub fn tidy(taste: Taste, dusk: Ground) -> Night {
   claim result.moves.size == moves_per_night or is_content(taste, result.dawn())
   claim every move in result.moves { move.to is not none or taste.dislikes(move.item) }
 
+  // Each object that was there at dusk is either there at dawn or has been thrown out.
+  claim every id: Int {
+    result.dawn().holds(id)
+      == (dusk.holds(id) and not result.moves.any(move => move.throws_out(id)))
+  }
+
+  claim every move in result.moves { dusk.holds(move.item.id) }
+
   var grounds: List<Ground> = [dusk], made = List<Move>()
   while made.size < moves_per_night {
+    invariant every id: Int {
+      grounds[made.size].holds(id) == (dusk.holds(id) and not made.any(move => move.throws_out(id)))
+    }
+
     move = best_move(taste, grounds[made.size]) else break
     grounds.push(move.applied_to(grounds[made.size]))
     made.push(move)

@@ -1,7 +1,9 @@
 // Objects, grounds and a taste for the tests to share.
+import ./forage { Find }
 import ./ground { Ground }
 import ./items { Bulk, Color, Item, Kind, Look }
-import ./places { Place }
+import ./places { Place, place_count }
+import ./season { Season }
 import ./taste { Taste }
 
 // He wants blue, white, red and yellow from left to right, in rows of small, medium, medium and
@@ -24,4 +26,29 @@ pub fn ground_of(layout: [(Place, Item)]) -> Ground {
   }
 
   ground
+}
+
+pub fn season_of(layout: [(Place, Item)]) -> Season {
+  finds = layout.map(((place, thing)) => Find { place, look: thing.look })
+  Season.starting_with(1, sample_taste, finds)
+}
+
+// A player who knows his taste keeps making the best change, until none helps.
+pub fn arrange_well(edit season: Season) {
+  for place in 0..place_count { season.freshen(place) }
+  while best_swap(season) is some((from, to)) { season.rearrange(from, to) }
+}
+
+pub fn best_swap(season: Season) -> (Place, Place)? {
+  var best: (Place, Place)? = none, best_score = season.taste.score(season.ground)
+  for from in 0..place_count {
+    for to in 0..from {
+      var tried = copy season.ground
+      tried.swap(from, to)
+      score = season.taste.score(tried)
+      if score > best_score { (best, best_score) = (some((from, to)), score) }
+    }
+  }
+
+  best
 }

@@ -1,0 +1,111 @@
+// A whole courtship season. The page can only change one through the methods here.
+import random
+import ./apprentices { Apprentice, Youngster }
+import ./forage { Find }
+import ./ground { Ground }
+import ./items { Item, Look }
+import ./night { Night, tidy }
+import ./places { Place, basket_start }
+import ./taste { Taste, draw_taste }
+
+// The female makes up her mind at dawn on this day.
+pub const last_day = 10
+
+pub type Season {
+  pub readonly seed: Int,
+  pub readonly taste: Taste,
+  pub readonly ground: Ground,
+  pub readonly nights: List<Night>,
+  pub readonly heap: List<Item>,
+  pub readonly apprentices: List<Apprentice>,
+  next_id: Int,
+}
+  claim @nights.size < last_day
+  // Every move that he has ever made was an improvement, by one and the same taste.
+  claim every night in @nights { night.only_improves(@taste) }
+  // Nothing on the heap is also on the stage, on the leaf or in the basket.
+  claim every item in @heap { item.id < @next_id and not @ground.holds(item.id) }
+  claim @ground.has_ids_below(@next_id)
+  // What an apprentice remembers of a visit is what was really on the stage at that dawn.
+  claim every apprentice in @apprentices {
+    every visit in apprentice.visits {
+      2 <= visit.day <= @nights.size + 1
+        and visit.display == @nights[visit.day - 2].dawn().display()
+    }
+  }
+
+pub fn Season.new(seed: Int) -> Season {
+  var rng = random.new(seed)
+  finds = forage.storm_litter(seed) + forage.basketful(seed, 1)
+  Season.starting_with(seed, draw_taste(edit rng), finds)
+}
+
+pub fn Season.starting_with(seed: Int, taste: Taste, finds: [Find]) -> Season {
+  var season = Season {
+    seed,
+    taste,
+    ground: Ground(),
+    nights: [],
+    heap: [],
+    apprentices: Youngster.all.map(who => Apprentice(who)),
+    next_id: 0,
+  }
+
+  for find in finds { season.bring(find.place, find.look) }
+
+  season
+}
+
+pub fn Season.day(self) -> Int { @nights.size + 1 }
+
+pub fn Season.is_over(self) -> Bool { @day() == last_day }
+
+// Moves an object, or trades it with the one that's already there.
+pub fn Season.rearrange(edit self, from: Place, to: Place) {
+  claim identical(self, Season { ..old self, ground: @ground })
+
+  if not @is_over() { @ground.swap(from, to) }
+}
+
+// Exchanges a wilted object for a fresh one just like it.
+pub fn Season.freshen(edit self, place: Place) {
+  claim identical(self, Season { ..old self, ground: @ground, next_id: @next_id })
+
+  item = @ground.at(place) else return
+  if item.is_wilted() and not @is_over() { @bring(place, item.look) }
+}
+
+// Lets a night pass, and begins the next day.
+pub fn Season.end_day(edit self) {
+  claim @taste == old @taste
+  claim if old @is_over() { identical(self, old self) }
+  claim if not old @is_over() {
+    @nights == old @nights + [tidy(@taste, old @ground)]
+      and @heap == old @heap + tidy(@taste, old @ground).rejected()
+  }
+
+  if @is_over() { return }
+  @pass_night()
+
+  // The last dawn is left just as she saw it.
+  if @is_over() { return }
+  @ground = @ground.aged()
+  for find in forage.basketful(@seed, @day()) { @bring(find.place, find.look) }
+}
+
+fn Season.pass_night(edit self) {
+  require not @is_over()
+
+  night = tidy(@taste, @ground)
+  (tomorrow, display) = (@day() + 1, night.dawn().display())
+  @apprentices = @apprentices.map(apprentice => apprentice.after_morning(tomorrow, display))
+  @heap.append(night.rejected())
+  @ground = night.dawn()
+  @nights.push(night)
+}
+
+// Puts a new object in a place, in exchange for whatever was there.
+fn Season.bring(edit self, place: Place, look: Look) {
+  @ground.put(place, Item { id: @next_id, look })
+  @next_id += 1
+}

@@ -1,0 +1,50 @@
+import ./samples { item, season_of }
+
+type Step = rearrange(Place, Place) | freshen(Place) | end_day
+
+test "a season opens with a littered stage and a basket of every color" (seed: u32) {
+  places = Season(seed).ground.places
+  expect places[..basket_start].count(held => held is not none) == 8
+  expect items.Color.all.all(color => places[basket_start..].any(held => held?.look.color == color))
+}
+
+test "a flower wilts after three nights, and can be replaced before he throws it out" {
+  var season = season_of([(0, item(:small, :blue, :flower)), (2, item(:small, :white, :flower))])
+  for _ in 0..3 {
+    expect season.ground.at(0)?.name() == "small blue flower"
+    season.freshen(0)
+    season.end_day()
+  }
+
+  expect season.ground.at(0)?.name() == "wilted small blue flower"
+  season.freshen(0)
+  season.end_day()
+  expect season.ground.at(0)?.name() == "small blue flower"
+  expect season.heap.map(it => it.name()) == ["wilted small white flower"]
+}
+
+test "nothing changes once the season is over" {
+  var season = season_of([(0, item(:small, :blue, :shell))])
+  for _ in 1..last_day { season.end_day() }
+
+  ended = copy season
+  season.rearrange(0, 1)
+  season.end_day()
+  expect season.is_over() and season == ended
+}
+
+test "the heap is all that he has rejected, whatever the player does" (
+  seed: u32,
+  steps: List<Step>,
+) {
+  var season = Season(seed)
+  for step in steps {
+    match step {
+      :rearrange(from, to) => season.rearrange(from, to)
+      :freshen(place) => season.freshen(place)
+      :end_day => season.end_day()
+    }
+  }
+
+  expect season.heap == season.nights.flat_map(night => night.rejected())
+}
