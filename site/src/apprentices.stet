@@ -1,4 +1,5 @@
 // The young males, who practice on stages of their own.
+import json { Json }
 import ./ground { Display }
 import ./items { Look }
 import ./places { Spot, stage_size }
@@ -21,6 +22,8 @@ pub type Apprentice {
   claim every spot in 0..stage_size {
     @practice[spot] is none or @visits.any(visit => visit.display[spot] == @practice[spot])
   }
+
+pub Apprentice is Json
 
 pub fn Apprentice.new(who: Youngster) -> Apprentice {
   claim result.visits.is_empty()

@@ -1,4 +1,5 @@
 // What lies where, on the stage, on the gift leaf and in the basket.
+import json { Json }
 import ./items { Item, Look }
 import ./places { Place, place_count, stage_size }
 
@@ -11,6 +12,8 @@ pub type Ground { pub readonly places: List<Item?> }
   claim every a in 0..place_count {
     every b in 0..a { @places[a] is none or @places[a]?.id != @places[b]?.id }
   }
+
+pub Ground is Json
 
 pub fn Ground.new() -> Ground {
   claim every place: Place { result.at(place) is none }

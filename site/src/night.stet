@@ -1,4 +1,5 @@
 // One night's work.
+import json { Json }
 import ./ground { Ground }
 import ./items { Item }
 import ./moves { Move, best_move, is_content }
@@ -13,6 +14,8 @@ pub type Night { pub readonly grounds: List<Ground>, pub readonly moves: List<Mo
   claim every i, move in @moves {
     move.is_possible(@grounds[i]) and @grounds[i + 1] == move.applied_to(@grounds[i])
   }
+
+pub Night is Json
 
 pub fn Night.dusk(self) -> Ground { @grounds[0] }
 

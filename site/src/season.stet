@@ -1,4 +1,5 @@
 // A whole courtship season. The page can only change one through the methods here.
+import json { Json }
 import random
 import ./apprentices { Apprentice, Youngster }
 import ./forage { Find }
@@ -33,6 +34,8 @@ pub type Season {
         and visit.display == @nights[visit.day - 2].dawn().display()
     }
   }
+
+pub Season is Json
 
 pub fn Season.new(seed: Int) -> Season {
   var rng = random.new(seed)

@@ -1,0 +1,1 @@
+.hollow { fill: #2c1c0a; opacity: .22 }
