@@ -7,6 +7,7 @@
   --radius: 10px;
   --forest: #141d16;
   --cream: #f4ead2;
+  --faded: #c5c3a8;
   --gold: #e9c06a;
 }
 

@@ -1,7 +1,7 @@
 // What lies where, on the stage, on the gift leaf and in the basket.
 import json { Json }
 import ./items { Item, Look }
-import ./places { Place, place_count, stage_size }
+import ./places { Place, basket_start, place_count, stage_size }
 
 // The fresh objects on a stage, spot by spot, as a visitor sees them.
 pub type Display = List<Look?> where it.size == stage_size
@@ -57,3 +57,7 @@ pub fn Ground.fresh_look(self, place: Place) -> Look? {
 }
 
 pub fn Ground.display(self) -> Display { List.filled_by(stage_size, spot => @fresh_look(spot)) }
+
+pub fn Ground.count_in_basket(self) -> Int {
+  @places[basket_start..].count(held => held is not none)
+}

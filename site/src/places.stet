@@ -38,3 +38,5 @@ pub fn wedge_of(spot: Spot) -> Wedge {
     else => :far_right
   }
 }
+
+pub fn all() -> List<Place> { List.filled_by(place_count, place => place) }

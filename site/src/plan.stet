@@ -7,6 +7,9 @@ pub const height = 720.0
 
 pub data Point { x: F64, y: F64 }
 
+// How far from a place a press can land, and still count.
+const reach = 66.0
+
 pub const perch = Point { x: 566.0, y: 580.0 }
 pub const heap_center = Point { x: 828.0, y: 630.0 }
 
@@ -51,6 +54,12 @@ pub fn point_of(place: Place) -> Point {
 
   slot = place - basket_start
   Point { x: 76.0 + 76.0 * F64(slot % 3), y: 578.0 + 70.0 * F64(slot / 3) }
+}
+
+// Returns the place that a press or a drop at this point was meant for.
+pub fn place_near(point: Point) -> Place? {
+  nearest = try places.all().min_by(place => point_of(place).distance_to(point))
+  if point_of(nearest).distance_to(point) <= reach { nearest } else { none }
 }
 
 // The heap grows in a spiral, so that nothing on it is buried.

@@ -1,31 +1,112 @@
-// The picture of the stage.
+// The picture of the stage, where the player arranges things.
+import ./arrows { Direction }
 import ./bird_art { Bird }
 import ./game
+import ./hand
 import ./item_art { ItemArt }
 import ./pieces { Piece, pieces_of }
-import ./places { place_count }
-import ./plan
+import ./places { Place, basket_start, place_count }
+import ./plan { Point }
 import ./scenery { Clearing }
+import ./wording
 
 pub view Stage() {
-  <svg class="scene" viewBox="0 0 {plan.width} {plan.height}" role="group" aria-label="The stage">
-    <g aria-hidden="true">
-      <Clearing/>
-      for place in 0..place_count {
-        at = plan.point_of(place)
-        <circle class="hollow" cx={at.x} cy={at.y} r="7"/>
-      }
+  <svg
+    class="scene stage"
+    class.holding={hand.held is not none}
+    viewBox="0 0 {plan.width} {plan.height}"
+    role="group"
+    aria-label="The stage"
+    on.pointerdown={press(event)}
+    on.pointermove={hand.move_to(event.id, point_in_picture(event))}
+    on.pointerup={hand.release(event.id)}
+    on.pointercancel={hand.let_go()}
+    on.click={hand.click(plan.place_near(point_in_picture(event)))}
+  >
+    <g aria-hidden="true"><Clearing/></g>
+    <Places/>
+    <g class="actors" aria-hidden="true">
       for piece in pieces_of(game.current.ground, game.current.heap) { <Lying piece={piece}/> }
       <g transform="translate({plan.perch.pair()})"><Bird plumage={:satin}/></g>
+      <Dragged/>
     </g>
   </svg>
 }
 
+fn point_in_picture(event: PointerEvent) -> Point {
+  Point { x: event.x * plan.width / event.width, y: event.y * plan.height / event.height }
+}
+
+fn press(event: PointerEvent) {
+  if event.button == 0 { hand.press_at(event.id, point_in_picture(event)) }
+}
+
+// The Tab key stops at just one of the places, and the arrow keys reach the others.
+view Places() {
+  var tab_stop: Place = basket_start
+
+  fn use_key(place: Place, event: KeyEvent) {
+    match event.key {
+      "Enter" | " " => hand.choose(place)
+      "ArrowLeft" => step(place, :left)
+      "ArrowRight" => step(place, :right)
+      "ArrowUp" => step(place, :up)
+      "ArrowDown" => step(place, :down)
+      else => return
+    }
+
+    event.prevent_default()
+  }
+
+  for place in 0..place_count {
+    <g
+      id="place-{place}"
+      class="place"
+      class.filled={game.current.ground.at(place) is not none}
+      class.target={hand.drop_target == place}
+      transform="translate({plan.point_of(place).pair()})"
+      role="button"
+      tabindex={if place == @tab_stop { 0 } else { -1 }}
+      aria-label={wording.place_label(game.current.ground, place)}
+      aria-pressed={hand.held == place}
+      on.click={
+        // A screen reader's click has no position, so the picture's own handler won't do.
+        event.stop_propagation()
+        hand.click(place)
+      }
+      on.focus={@tab_stop = place}
+      on.keydown={use_key(place, event)}
+    >
+      <circle class="ring" r="33"/>
+      <circle class="hollow" r="7"/>
+    </g>
+  }
+}
+
+fn step(from: Place, direction: Direction) {
+  Window.focus("place-{arrows.neighbor(from, direction) else return}")
+}
+
 view Lying(piece: Piece) {
+  live is_held = piece.place is not none and piece.place == hand.held
+  live at = if @is_held { hand.dragged_to else piece.at } else { piece.at }
+
   <g
     class="piece"
-    style.transform="translate({piece.at.x}px, {piece.at.y}px) scale({piece.radius / 10.0})"
+    class.held={@is_held}
+    class.dragged={@is_held and hand.dragged_to is not none}
+    style.transform="translate({@at.x}px, {@at.y}px) scale({piece.radius / 10.0})"
   >
-    <ItemArt item={piece.item}/>
+    <g><ItemArt item={piece.item}/></g>
+  </g>
+}
+
+// An object that's being dragged is drawn again here, so that it passes over all the others.
+view Dragged() {
+  at = hand.dragged_to else return
+  item = hand.held_item else return
+
+  <g transform="translate({at.pair()}) scale({plan.radius_of(item.look.bulk) / 10.0})">
+    <ItemArt item={item}/>
   </g>
 }

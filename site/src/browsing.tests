@@ -1,0 +1,37 @@
+// Helpers for the tests that open the page.
+import json
+import test_tabs { BrowserTab, css, open_blank_tab }
+import ./game { Save }
+import ./items { Item }
+import ./places { Place }
+import ./plan
+import ./samples { season_of }
+import ./season { Season }
+
+pub fn open_season(saved: Season) -> BrowserTab {
+  tab = open_blank_tab()
+  tab.store(:local, "bowerbird", json.encode(Save { season: saved }))
+  tab.visit("/")
+  tab
+}
+
+// Opens a first day with the sample taste and only these objects.
+pub fn open_with(layout: [(Place, Item)]) -> BrowserTab { open_season(season_of(layout)) }
+
+pub fn place(number: Place) -> Text { css("#place-{number}") }
+
+// Returns the name that the page gives to what's in a place.
+pub fn name_at(tab: BrowserTab, number: Place) -> Text {
+  label = tab.attribute(place(number), "aria-label") else panic("a place has no label")
+  label.cut_text(": ").1 else panic("a place's label has no contents")
+}
+
+pub fn point_at_place(tab: BrowserTab, number: Place) {
+  at = plan.point_of(number)
+  tab.point_at(css(".stage"), at.x, at.y)
+}
+
+pub fn carry(tab: BrowserTab, from: Place, to: Place) {
+  tab.click(place(from))
+  tab.click(place(to))
+}

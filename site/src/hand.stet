@@ -1,0 +1,82 @@
+// The player's hand. An object can be dragged, or picked up by one press and put down by another.
+import ./game
+import ./places { Place }
+import ./plan { Point }
+
+// A press that travels no further than this is a click with a shaky hand.
+const drag_threshold = 14.0
+
+data Press { pointer: Int, place: Place, start: Point }
+
+// The place of the object that has been picked up.
+pub var held: Place? = none
+
+// Where that object is, if it's being dragged.
+pub var dragged_to: Point? = none
+
+var press: Press? = none
+
+// A browser follows a drag with a click, which mustn't pick the object up again.
+var was_dragged = false
+
+pub live held_item = if @held is some(place) { game.current.ground.at(place) } else { none }
+pub live drop_target = if @dragged_to is some(at) { plan.place_near(at) } else { none }
+
+// The ground can change under the hand, as when another tab plays on.
+task let_go_when_ground_changes {
+  restart on game.current.ground
+
+  let_go()
+}
+
+pub fn let_go() {
+  @held = none
+  @dragged_to = none
+  @press = none
+}
+
+// Picks up what's in a place, or puts down there what's being held.
+pub fn choose(place: Place) {
+  if not game.can_arrange { return }
+  if @held is some(from) {
+    let_go()
+    game.rearrange(from, place)
+  } else if game.current.ground.at(place) is not none {
+    @held = place
+  }
+}
+
+pub fn click(target: Place?) {
+  if not @was_dragged { choose_or_let_go(target) }
+  @was_dragged = false
+}
+
+fn choose_or_let_go(target: Place?) {
+  if target is some(place) { choose(place) } else { let_go() }
+}
+
+pub fn press_at(pointer: Int, at: Point) {
+  // A second finger doesn't take over from one that's dragging.
+  if @dragged_to is not none { return }
+  @was_dragged = false
+  place = plan.place_near(at) else return
+  if game.can_arrange and game.current.ground.at(place) is not none {
+    @press = Press { pointer, place, start: at }
+  }
+}
+
+pub fn move_to(pointer: Int, at: Point) {
+  pressed = @press else return
+  if pressed.pointer != pointer { return }
+  if @dragged_to is not none or at.distance_to(pressed.start) > drag_threshold {
+    @held = pressed.place
+    @dragged_to = at
+    @was_dragged = true
+  }
+}
+
+pub fn release(pointer: Int) {
+  if @press?.pointer != pointer { return }
+  @press = none
+  if @dragged_to is not none { choose_or_let_go(@drop_target) }
+}

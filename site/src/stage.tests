@@ -1,0 +1,79 @@
+import test_tabs { BrowserTab, css, open_tab }
+import ./browsing { carry, name_at, open_with, place, point_at_place }
+import ./samples { item }
+
+with test_tabs
+
+fn open_two_finds() -> BrowserTab {
+  open_with([(34, item(:small, :blue, :berry)), (35, item(:large, :red, :shell))])
+}
+
+test "one click picks an object up and another puts it down, where it stays after a reload" {
+  tab = open_two_finds()
+  tab.click("Basket 1: small blue berry")
+  expect tab.is_visible("Where should the small blue berry go?")
+  tab.click("Stage row 2, right 1: empty")
+  tab.reload()
+  expect name_at(tab, 12) == "small blue berry" and name_at(tab, 34) == "empty"
+}
+
+test "an object is drawn in its place, at its size and in its color" {
+  tab = open_with([(35, item(:large, :red, :shell))])
+  expect (tab.attribute(css(".piece"), "style") else "").contains(
+    "translate(152px, 578px) scale(3.2)"
+  )
+  expect tab.count(css(".piece .tint-red")) == 1
+}
+
+test "dropping one object on another trades them, and leaves the hand empty" {
+  tab = open_two_finds()
+  tab.drag(place(34), place(0))
+  tab.drag(place(35), place(0))
+  expect name_at(tab, 0) == "large red shell" and name_at(tab, 35) == "small blue berry"
+  expect tab.count(css(".held")) == 0
+}
+
+test "a drag that ends on the heap, or is cut short by Escape, changes nothing" {
+  tab = open_two_finds()
+  point_at_place(tab, 34)
+  tab.pointer_down()
+  tab.point_at(css(".stage"), plan.heap_center.x, plan.heap_center.y)
+  expect tab.count(css(".held")) == 1
+  tab.pointer_up()
+  point_at_place(tab, 34)
+  tab.pointer_down()
+  point_at_place(tab, 35)
+  tab.press("escape")
+  tab.pointer_up()
+  expect name_at(tab, 34) == "small blue berry" and tab.count(css(".held")) == 0
+}
+
+test "a finger can drag, whatever a second finger does, and can then tap" {
+  tab = open_two_finds()
+  (from, other, to) = (plan.point_of(34), plan.point_of(35), plan.point_of(20))
+  tab.finger_down(css(".stage"), from.x, from.y)
+  tab.finger_move(css(".stage"), to.x, to.y)
+  tab.finger_down(css(".stage"), other.x, other.y, finger: 2)
+  tab.finger_up(finger: 2)
+  tab.finger_up()
+  tab.tap(place(35))
+  tab.tap(place(21))
+  expect name_at(tab, 20) == "small blue berry" and name_at(tab, 21) == "large red shell"
+}
+
+test "the keyboard can carry an object from the basket to the stage" {
+  tab = open_two_finds()
+  tab.focus(place(34))
+  for key in ["right", "enter", "up", "right", "space"] { tab.press(key) }
+
+  expect name_at(tab, 2) == "large red shell"
+}
+
+test "an object that another tab moves is no longer held in this one" {
+  tab = open_two_finds()
+  tab.click(place(34))
+  other = open_tab("/")
+  carry(other, 35, 34)
+  tab.click(place(5))
+  expect name_at(tab, 5) == "empty" and name_at(tab, 34) == "large red shell"
+}
