@@ -36,6 +36,11 @@ h1 { font-size: 1.75rem; margin: 0 auto 0 0 }
 h1 em { color: var(--gold) }
 .day { margin: 0; font: 1.2rem var(--font-heading) }
 
+h2 { font-size: 1.25rem; margin: 0 }
+
+aside { display: grid; gap: .75rem; font-size: .92rem }
+aside > section { padding: .8rem 1rem; border-radius: 14px; background: #202c21 }
+
 .scene { display: block; width: 100%; height: auto; border-radius: 14px; user-select: none; -webkit-user-select: none }
 
 .scene .label {

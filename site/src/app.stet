@@ -1,6 +1,7 @@
 import ./controls { Controls }
 import ./game
 import ./hand
+import ./report { Report }
 import ./season { last_day }
 import ./stage { Stage }
 
@@ -11,5 +12,6 @@ view Page() {
       <p class="day">"Day {game.current.day()} of {last_day}"</p>
     </header>
     <div class="clearing"><Stage/><Controls/></div>
+    <aside><Report/></aside>
   </main>
 }

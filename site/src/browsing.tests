@@ -35,3 +35,8 @@ pub fn carry(tab: BrowserTab, from: Place, to: Place) {
   tab.click(place(from))
   tab.click(place(to))
 }
+
+pub fn sleep_on_it(tab: BrowserTab) {
+  tab.click("Let night fall")
+  tab.click("Skip to dawn")
+}

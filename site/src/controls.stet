@@ -1,17 +1,53 @@
-// The line under the picture, which says what to do next.
+// The line under the picture, which says what to do next and has the day's buttons.
+import icons { Icon }
 import ./game
 import ./hand
 
 pub view Controls() {
+  live wilted = game.ground.count_wilted()
+
   <div class="controls">
     <p class="hint" role="status">{hint()}</p>
+    if game.is_night {
+      <button
+        on.click={
+          game.skip_to_dawn()
+          Window.focus("nightfall")
+        }
+      >
+        "Skip to dawn"
+      </button>
+    } else if @wilted > 0 and game.can_arrange {
+      <button
+        on.click={
+          game.replace_wilted()
+          Window.focus("nightfall")
+        }
+      >
+        <Icon name={icons.flower_2}/>"Replace {@wilted} wilted"
+      </button>
+    }
+    <button
+      id="nightfall"
+      class="primary"
+      aria-disabled={not game.can_arrange}
+      on.click={game.spend_night()}
+    >
+      <Icon name={icons.moon}/>"Let night fall"
+    </button>
   </div>
 }
 
 fn hint() -> Text {
+  if game.is_night { return "Hush. He's at work." }
   if hand.held_item is some(item) { return "Where should the {item.name()} go?" }
-  match game.current.ground.count_in_basket() {
+  if game.ground.count_wilted() > 0 {
+    return "Anything wilted will cost him a move to throw out, unless you replace it."
+  }
+
+  match game.ground.count_in_basket() {
     0 => "Your basket is empty. Move anything you like, or let him have his say."
-    else => "Drag your finds onto the stage, or tap one and then a spot. He'll place what you leave on the gift leaf."
+    1..=3 => "What's still in your basket at dusk goes back to the forest."
+    else => "Drag your finds onto the stage, or tap one and then a spot. Or leave one on the gift leaf for him to place."
   }
 }

@@ -2,7 +2,11 @@
 import json { Json }
 import storage
 import ./places { Place }
+import ./playback { Playback, at_rest }
 import ./season { Season }
+
+// stage.css gives the bird a little less than this to get anywhere.
+const beat_length = 850ms
 
 pub data Save { season: Season }
 pub Save is Json
@@ -10,7 +14,44 @@ pub Save is Json
 var first_seed = Random.below(1_000_000_000)
 live saved = storage.slot("bowerbird", Save { season: Season(@first_seed) })
 
-pub live current = @saved.value.season
-pub live can_arrange = not @current.is_over()
+var playing: Playback? = none
+
+pub live is_night = @playing is not none
+
+// While a night is being acted out, the page doesn't give away how it ends.
+pub live current = @playing?.evening else @saved.value.season
+pub live ground = @playing?.ground() else @current.ground
+pub live heap = @playing?.heap() else @current.heap
+pub live pose = @playing?.pose() else at_rest
+
+pub live can_arrange = not @is_night and not @current.is_over()
 
 pub fn rearrange(from: Place, to: Place) { @saved.change(it => it.season.rearrange(from, to)) }
+
+pub fn replace_wilted() {
+  @saved.change(it => {
+    for place in places.all() { it.season.freshen(place) }
+  })
+}
+
+// The whole night is saved at once, so a reload in the middle of it lands on the next morning.
+pub action spend_night() {
+  skip if running
+
+  if not @can_arrange { return }
+  evening = copy @current
+  @saved.change(it => it.season.end_day())
+  night = copy (@saved.value.season.nights.get(evening.nights.size) else return)
+  start = Playback { evening, night }
+  for beat in 0..=start.last_beat() {
+    @playing = Playback { ..start, beat }
+    await sleep(beat_length)
+  }
+
+  @playing = none
+}
+
+pub fn skip_to_dawn() {
+  spend_night.stop()
+  @playing = none
+}

@@ -61,3 +61,5 @@ pub fn Ground.display(self) -> Display { List.filled_by(stage_size, spot => @fre
 pub fn Ground.count_in_basket(self) -> Int {
   @places[basket_start..].count(held => held is not none)
 }
+
+pub fn Ground.count_wilted(self) -> Int { @places.count(held => held?.is_wilted() else false) }

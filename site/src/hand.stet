@@ -22,9 +22,9 @@ var was_dragged = false
 pub live held_item = if @held is some(place) { game.current.ground.at(place) } else { none }
 pub live drop_target = if @dragged_to is some(at) { plan.place_near(at) } else { none }
 
-// The ground can change under the hand, as when another tab plays on.
-task let_go_when_ground_changes {
-  restart on game.current.ground
+// The ground can change under the hand, as when another tab plays on, and night can fall.
+task let_go_when_interrupted {
+  restart on game.ground, game.is_night
 
   let_go()
 }

@@ -2,7 +2,7 @@
 .actors { pointer-events: none }
 
 .place { outline: none }
-.place.filled { cursor: grab }
+.open .place.filled { cursor: grab }
 .holding .place { cursor: pointer }
 .hollow { fill: #2c1c0a; opacity: .3; transition: r .15s }
 .filled .hollow { opacity: 0 }
@@ -12,7 +12,7 @@
 .place:focus-visible .ring { stroke: white; stroke-dasharray: 7 5 }
 
 @media (hover: hover) {
-  .place.filled:hover .ring, .holding .place:hover .ring { fill: #fff3 }
+  .open .place.filled:hover .ring, .holding .place:hover .ring { fill: #fff3 }
 }
 
 .piece { transition: transform .22s ease-out }
@@ -20,8 +20,23 @@
 .piece.held > g { translate: 0 -3px }
 .piece.dragged { transition: none; visibility: hidden }
 
+.piece.discarded > g { opacity: .85 }
+.wilt-mark { fill: none; stroke: #3a2410; stroke-width: 1; stroke-dasharray: 2 2 }
+.holding .trails { opacity: .3 }
+
+.darkness { fill: #081038; opacity: 0; transition: opacity .8s }
+.night .darkness { opacity: .66 }
+.owner, .night .piece { transition: transform .7s ease-in-out }
+.facing { transition: scale .2s }
+.facing.right { scale: -1 1 }
+.moonlight { fill: #c4d2ff; filter: blur(26px); translate: 40px 24px; opacity: 0; transition: opacity .8s, translate .2s }
+.owner:has(.right) .moonlight { translate: -40px 24px }
+.night .moonlight { opacity: .38 }
+.firefly { fill: #f3ff9c; opacity: 0; animation: glimmer 2.6s infinite }
+
+@keyframes glimmer { 50% { opacity: 1 } to { translate: 14px -18px } }
 @keyframes appear { from { scale: 0 } }
 
 @media (prefers-reduced-motion: reduce) {
-  .stage .piece, .stage .piece > g { transition: none; animation: none }
+  .stage .piece, .stage .piece > g, .owner, .firefly { transition: none; animation: none }
 }

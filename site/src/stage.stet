@@ -8,11 +8,14 @@ import ./pieces { Piece, pieces_of }
 import ./places { Place, basket_start, place_count }
 import ./plan { Point }
 import ./scenery { Clearing }
+import ./trails { Trails }
 import ./wording
 
 pub view Stage() {
   <svg
     class="scene stage"
+    class.open={game.can_arrange}
+    class.night={game.is_night}
     class.holding={hand.held is not none}
     viewBox="0 0 {plan.width} {plan.height}"
     role="group"
@@ -26,8 +29,13 @@ pub view Stage() {
     <g aria-hidden="true"><Clearing/></g>
     <Places/>
     <g class="actors" aria-hidden="true">
-      for piece in pieces_of(game.current.ground, game.current.heap) { <Lying piece={piece}/> }
-      <g transform="translate({plan.perch.pair()})"><Bird plumage={:satin}/></g>
+      <rect class="darkness" width={plan.width} height={plan.height}/>
+      <Fireflies/>
+      <g class="trails">
+        if not game.is_night { <Trails/> }
+      </g>
+      for piece in pieces_of(game.ground, game.heap) { <Lying piece={piece}/> }
+      <Owner/>
       <Dragged/>
     </g>
   </svg>
@@ -62,12 +70,12 @@ view Places() {
     <g
       id="place-{place}"
       class="place"
-      class.filled={game.current.ground.at(place) is not none}
+      class.filled={game.ground.at(place) is not none}
       class.target={hand.drop_target == place}
       transform="translate({plan.point_of(place).pair()})"
       role="button"
       tabindex={if place == @tab_stop { 0 } else { -1 }}
-      aria-label={wording.place_label(game.current.ground, place)}
+      aria-label={wording.place_label(game.ground, place)}
       aria-pressed={hand.held == place}
       on.click={
         // A screen reader's click has no position, so the picture's own handler won't do.
@@ -93,12 +101,35 @@ view Lying(piece: Piece) {
 
   <g
     class="piece"
+    class.discarded={piece.place is none}
     class.held={@is_held}
     class.dragged={@is_held and hand.dragged_to is not none}
     style.transform="translate({@at.x}px, {@at.y}px) scale({piece.radius / 10.0})"
   >
     <g><ItemArt item={piece.item}/></g>
+    if piece.item.is_wilted() and piece.place is not none { <circle class="wilt-mark" r="12"/> }
   </g>
+}
+
+view Owner() {
+  <g class="owner" style.transform="translate({game.pose.at.x}px, {game.pose.at.y}px)">
+    <circle class="moonlight" r="78"/>
+    <g class="facing" class.right={game.pose.faces_right}><Bird plumage={:satin}/></g>
+  </g>
+}
+
+view Fireflies() {
+  if game.is_night {
+    for i in 0..16 {
+      <circle
+        class="firefly"
+        cx={i * 367 % 940 + 10}
+        cy={i * 211 % 690 + 15}
+        r="2.5"
+        style.animation-delay="{i * 170}ms"
+      />
+    }
+  }
 }
 
 // An object that's being dragged is drawn again here, so that it passes over all the others.

@@ -1,5 +1,7 @@
 // How the page puts things into words.
 import ./ground { Ground }
+import ./moves { Move }
+import ./night { Night }
 import ./places { Place, Spot, basket_start, stage_size }
 
 pub fn spot_name(spot: Spot) -> Text {
@@ -15,4 +17,21 @@ pub fn place_label(ground: Ground, place: Place) -> Text {
   }
 
   "{name}: {ground.at(place)?.name() else "empty"}"
+}
+
+pub fn move_sentence(move: Move) -> Text {
+  name = move.item.name()
+  to = move.to else return "He threw the {name} on his heap."
+  from = Spot.of(move.from) else return "He took the {name} from the gift leaf to {spot_name(to)}."
+  if spot_name(from) == spot_name(to) { return "He nudged the {name} along {spot_name(to)}." }
+  "He moved the {name} from {spot_name(from)} to {spot_name(to)}."
+}
+
+// Placing a gift is no criticism of the player, so it doesn't count here.
+pub fn verdict(night: Night) -> Str {
+  match night.moves.count(move => move.from < stage_size or move.to is none) {
+    0 => if night.moves.is_empty() { "For once, he agrees" } else { "He accepts your gift" }
+    1 => "He has one small note"
+    else => "He disagrees"
+  }
 }

@@ -1,0 +1,46 @@
+// Acts out a night that has already been decided and saved. In the first beat the light goes, each
+// move then takes one beat to fetch and one to carry, and in the last he hops home.
+import ./ground { Ground }
+import ./items { Item }
+import ./night { Night }
+import ./plan { Point }
+import ./season { Season }
+
+pub data Playback { evening: Season, night: Night, beat: Int = 0 }
+
+// `at` is the tip of his beak.
+pub data Pose { at: Point, faces_right: Bool = false }
+
+pub const at_rest = Pose { at: plan.perch }
+
+pub fn Playback.last_beat(self) -> Int { 2 * @night.moves.size + 1 }
+
+pub fn Playback.ground(self) -> Ground { @night.grounds[@beat / 2] }
+
+pub fn Playback.heap(self) -> List<Item> {
+  thrown = @night.moves[..@beat / 2].filter(move => move.to is none)
+  @evening.heap + thrown.map(move => move.item)
+}
+
+pub fn Playback.pose(self) -> Pose {
+  if @beat == 0 or @beat == @last_beat() { return at_rest }
+  trip = trips(@night, @evening.heap.size)[(@beat - 1) / 2]
+  Pose {
+    at: if @beat % 2 == 1 { trip.from } else { trip.to },
+    faces_right: trip.to.x > trip.from.x,
+  }
+}
+
+pub data Trip { from: Point, to: Point }
+
+// Returns where each move begins and ends in the picture, given how large the heap was at dusk.
+pub fn trips(night: Night, heap_size: Int) -> List<Trip> {
+  var found = List<Trip>(), top = heap_size
+  for move in night.moves {
+    to = if move.to is some(spot) { plan.point_of(spot) } else { plan.on_heap(top) }
+    if move.to is none { top += 1 }
+    found.push(Trip { from: plan.point_of(move.from), to })
+  }
+
+  found
+}

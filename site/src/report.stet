@@ -1,0 +1,47 @@
+// The morning's news.
+import ./game
+import ./item_art { Thumbnail }
+import ./night { Night, moves_per_night }
+import ./season { last_day }
+import ./wording
+
+pub view Report() {
+  <section class="report" aria-live="polite">
+    if game.is_night {
+      <h2>"Night falls"</h2>
+      <p>"He waits until you've gone, and then has a look at what you've done."</p>
+    } else if game.current.nights.last() is some(night) {
+      <h2>{wording.verdict(night)}</h2>
+      <Corrections night={night}/>
+    } else {
+      <Welcome/>
+    }
+  </section>
+}
+
+view Welcome() {
+  <h2>"A storm has wrecked his stage"</h2>
+  <p>
+    "A female will choose her mate on day {last_day}, and he could use some help. He has firm ideas "
+    "about where each color goes and how sizes should grow with distance. He won't tell you what they are."
+  </p>
+  <p>
+    "But each night he makes up to {moves_per_night} corrections. Lay something out, and see what he undoes."
+  </p>
+}
+
+pub view Corrections(night: Night) {
+  <ol class="corrections">
+    for i, move in night.moves key i {
+      <li>
+        <Thumbnail look={move.item.look} is_wilted={move.item.is_wilted()}/>
+        <span>{wording.move_sentence(move)}</span>
+      </li>
+    }
+  </ol>
+  if night.moves.size < moves_per_night {
+    <p class="content">
+      "He found nothing " if not night.moves.is_empty() { "else " } "that one move would improve."
+    </p>
+  }
+}

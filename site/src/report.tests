@@ -1,0 +1,67 @@
+import test_tabs { BrowserTab, css, wait }
+import ./browsing { carry, name_at, open_with, place, sleep_on_it }
+import ./samples { item }
+
+with test_tabs
+
+fn open_three_faults() -> BrowserTab {
+  open_with([
+    (7, item(:large, :blue, :shell)),
+    (20, item(:small, :green, :cap)),
+    (32, item(:small, :white, :berry)),
+  ])
+}
+
+test "dawn lists his corrections, and the stage shows them" {
+  tab = open_three_faults()
+  sleep_on_it(tab)
+  expect tab.texts(css(".report h2")) == ["He disagrees"]
+  expect tab.texts(css(".report li")) == [
+    "He threw the small green bottle cap on his heap.",
+    "He took the small white berry from the gift leaf to row 1, left.",
+    "He moved the large blue shell from row 1, far right to row 4, far left.",
+  ]
+  expect name_at(tab, 24) == "large blue shell" and name_at(tab, 7) == "empty"
+  expect tab.count(css(".piece.discarded .tint-green")) == 1
+  expect tab.texts(css(".trail")) == ["1", "2", "3"]
+  carry(tab, 34, 7)
+  expect tab.texts(css(".trail")) == ["1", "2"]
+}
+
+test "he says so when he has nothing to correct" {
+  tab = open_with([(0, item(:small, :blue, :shell))])
+  sleep_on_it(tab)
+  expect tab.texts(css(".report h2")) == ["For once, he agrees"]
+  expect tab.is_visible("He found nothing that one move would improve.")
+}
+
+test "the night is acted out a move at a time, and ends by itself" {
+  tab = open_three_faults()
+  tab.click("Let night fall")
+  wait(1s)
+  expect name_at(tab, 20) == "small green bottle cap" and tab.count(css(".discarded")) == 0
+  wait(1s)
+  expect name_at(tab, 20) == "empty" and tab.count(css(".discarded")) == 1
+  expect name_at(tab, 7) == "large blue shell" and tab.is_visible("Day 1 of 10")
+  wait(5s)
+  expect name_at(tab, 7) == "empty" and tab.is_visible("Day 2 of 10")
+}
+
+test "a double click spends one night, in which nothing can be touched, and a reload ends it" {
+  tab = open_three_faults()
+  tab.click(place(7))
+  tab.double_click("Let night fall")
+  expect tab.count(css(".held")) == 0
+  carry(tab, 7, 31)
+  tab.reload()
+  expect tab.is_visible("Day 2 of 10") and name_at(tab, 24) == "large blue shell"
+}
+
+test "wilted flowers are counted, and can be replaced" {
+  tab = open_with([(0, item(:small, :blue, :flower)), (2, item(:small, :white, :flower))])
+  for _ in 0..3 { sleep_on_it(tab) }
+
+  expect name_at(tab, 2) == "wilted small white flower" and tab.count(css(".piece .wilted")) == 2
+  tab.click("Replace 2 wilted")
+  expect name_at(tab, 2) == "small white flower" and tab.count(css(".piece .wilted")) == 0
+}
