@@ -11,7 +11,7 @@
   --gold: #e9c06a;
 }
 
-body, .page { background: var(--forest); color: var(--cream) }
+html, body, .page { background: var(--forest); color: var(--cream) }
 
 .tint-blue { --tint: #2f7bf5 }
 .tint-white { --tint: #faf6ec }
@@ -21,7 +21,7 @@ body, .page { background: var(--forest); color: var(--cream) }
 
 /* The picture is as large as the window's height allows, and the side column has the rest. */
 .page {
-  --picture-width: clamp(36rem, (100dvh - 11.5rem) * 4 / 3, 70rem);
+  --picture-width: clamp(36rem, (100dvh - 10.75rem) * 4 / 3, 70rem);
   display: grid;
   grid-template-columns: minmax(0, var(--picture-width)) minmax(22rem, 27rem);
   justify-content: center;
@@ -40,6 +40,9 @@ h2 { font-size: 1.25rem; margin: 0 }
 
 aside { display: grid; gap: .75rem; font-size: .92rem }
 aside > section { padding: .8rem 1rem; border-radius: 14px; background: #202c21 }
+
+.clearing [role="tablist"] { margin-bottom: .5rem }
+.clearing [role="tabpanel"] { margin: 0; padding: 0 }
 
 .scene { display: block; width: 100%; height: auto; border-radius: 14px; user-select: none; -webkit-user-select: none }
 

@@ -1,9 +1,31 @@
+import widgets/tabs
 import ./controls { Controls }
+import ./courtship { Courtship }
 import ./game
 import ./hand
+import ./her_view { HerView }
 import ./report { Report }
 import ./season { last_day }
 import ./stage { Stage }
+
+table Outlook | label: Str {
+  stage       | "The stage"
+  hers        | "Her view"
+}
+
+var outlook = Outlook.stage
+
+task watch_him_work {
+  run while game.is_night
+
+  @outlook = :stage
+}
+
+fn look_at(chosen: Outlook) {
+  hand.let_go()
+  game.skip_to_dawn()
+  @outlook = chosen
+}
 
 view Page() {
   <main class="page dark" on.keydown.escape={hand.let_go()}>
@@ -11,7 +33,24 @@ view Page() {
       <h1>"The Bowerbird " <em>"Disagrees"</em></h1>
       <p class="day">"Day {game.current.day()} of {last_day}"</p>
     </header>
-    <div class="clearing"><Stage/><Controls/></div>
-    <aside><Report/></aside>
+    <div class="clearing">
+      <tabs.Tabs
+        id="outlook"
+        aria-label="Where to look"
+        items={Outlook.all}
+        selected={@outlook}
+        on.select={look_at(value)}
+      >
+        view label(choice) { {choice.label} }
+      </tabs.Tabs>
+      <tabs.Panel id="outlook">
+        match @outlook {
+          :stage => <Stage/>
+          :hers => <HerView/>
+        }
+      </tabs.Panel>
+      <Controls is_at_stage={@outlook == :stage}/>
+    </div>
+    <aside><Report/><Courtship/></aside>
   </main>
 }

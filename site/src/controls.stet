@@ -3,11 +3,13 @@ import icons { Icon }
 import ./game
 import ./hand
 
-pub view Controls() {
+pub view Controls(is_at_stage: Bool) {
   live wilted = game.ground.count_wilted()
 
   <div class="controls">
-    <p class="hint" role="status">{hint()}</p>
+    <p class="hint" role="status">
+      if is_at_stage { {hint()} }
+    </p>
     if game.is_night {
       <button
         on.click={

@@ -13,12 +13,19 @@ pub fn leaf(stem: Point, angle: F64, length: F64, fullness: F64 = 0.5) -> Text {
 }
 
 // Scatters leaves over the whole width of the picture, between two heights.
-pub fn leaves(seed: Int, count: Int, top: F64, bottom: F64, length: F64) -> Text {
+pub fn leaves(
+  seed: Int,
+  count: Int,
+  top: F64,
+  bottom: F64,
+  length: F64,
+  fullness: F64 = 0.5,
+) -> Text {
   var rng = random.new(seed), path = ""
   for _ in 0..count {
     stem = Point { x: between(edit rng, 0.0, plan.width), y: between(edit rng, top, bottom) }
     angle = between(edit rng, 0.0, tau)
-    path.add(leaf(stem, angle, length * between(edit rng, 0.6, 1.2)))
+    path.add(leaf(stem, angle, length * between(edit rng, 0.6, 1.2), fullness: fullness))
   }
 
   path

@@ -18,8 +18,8 @@ test "dawn lists his corrections, and the stage shows them" {
   expect tab.texts(css(".report h2")) == ["He disagrees"]
   expect tab.texts(css(".report li")) == [
     "He threw the small green bottle cap on his heap.",
-    "He took the small white berry from the gift leaf to row 1, left.",
-    "He moved the large blue shell from row 1, far right to row 4, far left.",
+    "He took the small white berry from the gift leaf to left row 1.",
+    "He moved the large blue shell from far right row 1 to far left row 4.",
   ]
   expect name_at(tab, 24) == "large blue shell" and name_at(tab, 7) == "empty"
   expect tab.count(css(".piece.discarded .tint-green")) == 1

@@ -12,7 +12,7 @@ test "one click picks an object up and another puts it down, where it stays afte
   tab = open_two_finds()
   tab.click("Basket 1: small blue berry")
   expect tab.is_visible("Where should the small blue berry go?")
-  tab.click("Stage row 2, right 1: empty")
+  tab.click("Stage right row 2, spot 1: empty")
   tab.reload()
   expect name_at(tab, 12) == "small blue berry" and name_at(tab, 34) == "empty"
 }

@@ -70,6 +70,20 @@ pub fn Taste.points_at(self, ground: Ground, place: Place) -> Int {
   @fit(item, spot) + points_for_pair * pairs_from(ground, spot, item.look.color)
 }
 
+// Returns the spot of the object that pleases him most.
+pub fn Taste.pride(self, ground: Ground) -> Spot? {
+  var best: Spot? = none, best_fit = 0
+  for spot in 0..stage_size {
+    item = ground.at(spot) else continue
+    if not @dislikes(item) and @fit(item, spot) > best_fit {
+      best = spot
+      best_fit = @fit(item, spot)
+    }
+  }
+
+  best
+}
+
 fn Taste.fit(self, item: Item, spot: Spot) -> Int {
   var points = points_for_showing
   if item.look.color == @color_for(places.wedge_of(spot)) { points += points_for_wedge }

@@ -5,13 +5,13 @@ import ./night { Night }
 import ./places { Place, Spot, basket_start, stage_size }
 
 pub fn spot_name(spot: Spot) -> Text {
-  "row {places.row_of(spot) + 1}, {places.wedge_of(spot).label}"
+  "{places.wedge_of(spot).label} row {places.row_of(spot) + 1}"
 }
 
 // Names a place and what's in it, for a screen reader. No two places have the same name.
 pub fn place_label(ground: Ground, place: Place) -> Text {
   name = match places.zone_of(place) {
-    :stage => "Stage {spot_name(place)} {places.column_of(place) % 2 + 1}"
+    :stage => "Stage {spot_name(place)}, spot {places.column_of(place) % 2 + 1}"
     :leaf => "Gift leaf {place - stage_size + 1}"
     :basket => "Basket {place - basket_start + 1}"
   }
@@ -34,4 +34,9 @@ pub fn verdict(night: Night) -> Str {
     1 => "He has one small note"
     else => "He disagrees"
   }
+}
+
+pub fn duration(seconds: Int) -> Text {
+  if seconds < 60 { return "{seconds} s" }
+  if seconds % 60 == 0 { "{seconds / 60} min" } else { "{seconds / 60} min {seconds % 60} s" }
 }
