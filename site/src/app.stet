@@ -4,6 +4,7 @@ import ./courtship { Courtship }
 import ./game
 import ./hand
 import ./her_view { HerView }
+import ./notebook { Notebook }
 import ./report { Report }
 import ./season { last_day }
 import ./stage { Stage }
@@ -51,6 +52,6 @@ view Page() {
       </tabs.Panel>
       <Controls is_at_stage={@outlook == :stage}/>
     </div>
-    <aside><Report/><Courtship/></aside>
+    <aside><Report/><Courtship/><Notebook/></aside>
   </main>
 }

@@ -1,6 +1,7 @@
 // The game in progress, which is kept in the browser.
 import json { Json }
 import storage
+import ./guesses { Guess, toggle }
 import ./places { Place }
 import ./playback { Playback, at_rest }
 import ./season { Season }
@@ -8,7 +9,7 @@ import ./season { Season }
 // stage.css gives the bird a little less than this to get anywhere.
 const beat_length = 850ms
 
-pub data Save { season: Season }
+pub data Save { season: Season, guesses: List<Guess> = [] }
 pub Save is Json
 
 var first_seed = Random.below(1_000_000_000)
@@ -24,6 +25,7 @@ pub live ground = @playing?.ground() else @current.ground
 pub live heap = @playing?.heap() else @current.heap
 pub live pose = @playing?.pose() else at_rest
 
+pub live guesses = @saved.value.guesses
 pub live can_arrange = not @is_night and not @current.is_over()
 
 pub fn rearrange(from: Place, to: Place) { @saved.change(it => it.season.rearrange(from, to)) }
@@ -33,6 +35,8 @@ pub fn replace_wilted() {
     for place in places.all() { it.season.freshen(place) }
   })
 }
+
+pub fn toggle_guess(guess: Guess) { @saved.change(it => toggle(edit it.guesses, guess)) }
 
 // The whole night is saved at once, so a reload in the middle of it lands on the next morning.
 pub action spend_night() {

@@ -1,6 +1,7 @@
 // The picture of the stage, where the player arranges things.
 import ./arrows { Direction }
 import ./bird_art { Bird }
+import ./chalk { Chalk }
 import ./game
 import ./hand
 import ./item_art { ItemArt }
@@ -26,7 +27,7 @@ pub view Stage() {
     on.pointercancel={hand.let_go()}
     on.click={hand.click(plan.place_near(point_in_picture(event)))}
   >
-    <g aria-hidden="true"><Clearing/></g>
+    <g aria-hidden="true"><Clearing/><Chalk/></g>
     <Places/>
     <g class="actors" aria-hidden="true">
       <rect class="darkness" width={plan.width} height={plan.height}/>

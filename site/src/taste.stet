@@ -11,9 +11,6 @@ const points_for_row = 4
 const points_for_treasure = 3
 const points_for_pair = 1
 
-// Where a color belongs. A color with no wedge belongs on the heap.
-pub type Home = Wedge?
-
 // How soon the objects should grow, on the way out from the avenue.
 pub type Slope = late | even | early
 
@@ -44,10 +41,6 @@ pub fn draw_taste(edit rng: Rng) -> Taste {
 }
 
 pub fn Taste.color_for(self, wedge: Wedge) -> Color { @colors[Int(wedge)] }
-
-pub fn Taste.home_of(self, color: Color) -> Home {
-  Wedge.all.first_where(wedge => @color_for(wedge) == color)
-}
 
 pub fn Taste.dislikes(self, item: Item) -> Bool {
   item.is_wilted() or not @colors.has(item.look.color)

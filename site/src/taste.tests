@@ -31,6 +31,5 @@ test "the wrong color and a wilted object are eyesores, except in the basket" {
 test "every bird gives four colors a wedge each, and has no use for the fifth" (seed: u32) {
   var rng = random.new(seed)
   drawn = draw_taste(edit rng)
-  expect Color.all.count(color => drawn.home_of(color) is none) == 1
-  expect Wedge.all.all(wedge => drawn.home_of(drawn.color_for(wedge)) == wedge)
+  expect Color.all.count(color => drawn.colors.has(color)) == 4
 }

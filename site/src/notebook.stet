@@ -1,0 +1,78 @@
+// The notebook, where the player pencils in guesses beside a tally of what he has been seen to do.
+import ./game
+import ./guesses { Guess }
+import ./item_art { Thumbnail }
+import ./items { Bulk, Color, Kind, Look }
+import ./places { Wedge, row_count }
+
+pub view Notebook() {
+  <section class="notebook">
+    <header>
+      <h2>"Field notes"</h2>
+      <p>"Strokes tally his moves. Tick a guess to chalk it on the stage."</p>
+    </header>
+    <Colors/>
+    <Sizes/>
+    <Treasures/>
+  </section>
+}
+
+view Colors() {
+  <div class="sheet colors" role="group" aria-label="Where each color goes">
+    <h3>"Color"</h3>
+    for wedge in Wedge.all { <small>{wedge.label}</small> }
+    <small>"heap"</small>
+    for color in Color.all {
+      <span class="name"><i class="dot tint-{color.name}"></i>{color.name}</span>
+      for wedge in Wedge.all {
+        <Box guess={:wedge(wedge, color)} label="{color.name} goes {wedge.label}"/>
+      }
+      <Box guess={:outcast(color)} label="{color.name} goes on the heap"/>
+    }
+  </div>
+}
+
+view Sizes() {
+  <div class="sheet sizes" role="group" aria-label="Where each size goes">
+    <h3>"Size"</h3>
+    for row in 0..row_count { <small>"row {row + 1}"</small> }
+    for bulk in Bulk.all {
+      <span class="name"><i class="dot {bulk.name}"></i>{bulk.name}</span>
+      for row in 0..row_count {
+        <Box guess={:row(row, bulk)} label="{bulk.name} goes in row {row + 1}"/>
+      }
+    }
+  </div>
+}
+
+view Treasures() {
+  <div class="sheet treasures" role="group" aria-label="What he treasures">
+    <h3>"Treasure"</h3>
+    for kind in Kind.all {
+      <Box guess={:treasure(kind)} label="he treasures {kind.plural}">
+        <Thumbnail look={Look { kind, color: :white, bulk: :medium }}/>
+      </Box>
+    }
+    <p>"One kind of thing pleases him most. Look for it from her view."</p>
+  </div>
+}
+
+view Box(guess: Guess, label: Str, children: view()) {
+  live sightings = guess.sightings(game.current.nights)
+
+  <button
+    class="plain box"
+    title={label}
+    aria-label={label}
+    aria-description={
+      if @sightings > 0 { "seen {@sightings.with_noun("time", "times")}" } else { none }
+    }
+    aria-pressed={game.guesses.has(guess)}
+    on.click={game.toggle_guess(guess)}
+  >
+    children()
+    <span class="tally">
+      {if @sightings <= 5 { "|".repeat(@sightings) } else { "{@sightings}" }}
+    </span>
+  </button>
+}

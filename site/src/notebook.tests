@@ -1,0 +1,42 @@
+import test_tabs { BrowserTab, css }
+import ./browsing { open_with, sleep_on_it }
+import ./samples { item }
+
+with test_tabs
+
+fn tally(tab: BrowserTab, label: Str) -> Text { tab.texts(label).join("") }
+
+test "the notebook tallies where he took things, and not where they came from" {
+  tab = open_with([
+    (7, item(:large, :blue, :shell)),
+    (30, item(:small, :blue, :shell)),
+    (20, item(:small, :green, :cap)),
+    (2, item(:small, :white, :flower)),
+  ])
+  for _ in 0..4 { sleep_on_it(tab) }
+
+  expect tally(tab, "blue goes far left") == "||"
+  expect tally(tab, "green goes on the heap") == "|"
+  expect tally(tab, "large goes in row 4") == "|" and tally(tab, "small goes in row 1") == "|"
+
+  // The white flower is on the heap because it wilted, and nothing else has been tallied.
+  expect tab.count(css(".discarded .tint-white")) == 1
+  expect tab.texts(css(".tally")).join("") == "|||||"
+}
+
+test "a guess is chalked on the stage, replaces those it contradicts, and can be rubbed out" {
+  tab = open_with([])
+  for label in ["red goes left", "red goes on the heap", "white goes right", "blue goes right"] {
+    tab.click(label)
+  }
+
+  tab.click("small goes in row 2")
+  tab.click("large goes in row 2")
+  tab.reload()
+  expect tab.count(css(".box[aria-pressed=true]")) == 3
+  expect tab.count(css(".chalk-wedge")) == 1 and tab.count(css(".chalk-wedge.tint-blue")) == 1
+  expect tab.count(css(".chalk-heap.tint-red")) == 1
+  expect tab.count(css(".chalk-ring")) == 8 and tab.count(css(".chalk-ring[r='32']")) == 8
+  tab.click("blue goes right")
+  expect tab.count(css(".chalk-wedge")) == 0
+}
