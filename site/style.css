@@ -6,6 +6,7 @@
   --font-heading: "Iowan Old Style", "Palatino Linotype", Palatino, Georgia, serif;
   --radius: 10px;
   --forest: #141d16;
+  --card-green: #202c21;
   --cream: #f4ead2;
   --faded: #c5c3a8;
   --gold: #e9c06a;
@@ -39,7 +40,7 @@ h1 em { color: var(--gold) }
 h2 { font-size: 1.25rem; margin: 0 }
 
 aside { display: grid; gap: .75rem; font-size: .92rem }
-aside > section { padding: .8rem 1rem; border-radius: 14px; background: #202c21 }
+aside > section { padding: .8rem 1rem; border-radius: 14px; background: var(--card-green) }
 
 .clearing [role="tablist"] { margin-bottom: .5rem }
 .clearing [role="tabpanel"] { margin: 0; padding: 0 }
@@ -54,6 +55,11 @@ aside > section { padding: .8rem 1rem; border-radius: 14px; background: #202c21 
   stroke-width: 4;
   stroke-linejoin: round;
   paint-order: stroke;
+}
+
+/* Every tab is as tall as the picture, so the button under it stays where it is. */
+@media (width > 56rem) {
+  .clearing [role="tabpanel"] { aspect-ratio: 4 / 3; overflow: auto }
 }
 
 @media (max-width: 56rem) {

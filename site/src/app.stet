@@ -8,10 +8,12 @@ import ./notebook { Notebook }
 import ./report { Report }
 import ./season { last_day }
 import ./stage { Stage }
+import ./young_males { YoungMales }
 
 table Outlook | label: Str {
   stage       | "The stage"
   hers        | "Her view"
+  young       | "Young males"
 }
 
 var outlook = Outlook.stage
@@ -48,6 +50,7 @@ view Page() {
         match @outlook {
           :stage => <Stage/>
           :hers => <HerView/>
+          :young => <YoungMales/>
         }
       </tabs.Panel>
       <Controls is_at_stage={@outlook == :stage}/>

@@ -1,6 +1,6 @@
 .report { display: grid; gap: .45rem; align-content: start; min-height: 11rem }
 p { margin: 0; line-height: 1.4 }
-.content { color: var(--faded); font-style: italic }
+.aside { color: var(--faded); font-style: italic }
 
 .corrections { display: grid; gap: .3rem; margin: 0; padding: 0; list-style: none; counter-reset: move }
 .corrections:empty { display: none }

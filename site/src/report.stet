@@ -13,6 +13,7 @@ pub view Report() {
     } else if game.current.nights.last() is some(night) {
       <h2>{wording.verdict(night)}</h2>
       <Corrections night={night}/>
+      <Company/>
     } else {
       <Welcome/>
     }
@@ -30,6 +31,15 @@ view Welcome() {
   </p>
 }
 
+view Company() {
+  names = game.current.onlookers().map(who => who.label)
+
+  if names.is_empty() { return }
+  <p class="aside">
+    "{names.join(" and ")} {if names.size == 1 { "has" } else { "have" }} come to study the stage."
+  </p>
+}
+
 pub view Corrections(night: Night) {
   <ol class="corrections">
     for i, move in night.moves key i {
@@ -40,7 +50,7 @@ pub view Corrections(night: Night) {
     }
   </ol>
   if night.moves.size < moves_per_night {
-    <p class="content">
+    <p class="aside">
       "He found nothing " if not night.moves.is_empty() { "else " } "that one move would improve."
     </p>
   }

@@ -63,6 +63,11 @@ pub fn Season.day(self) -> Int { @nights.size + 1 }
 
 pub fn Season.is_over(self) -> Bool { @day() == last_day }
 
+// Returns the young males who have come to look this morning.
+pub fn Season.onlookers(self) -> List<Youngster> {
+  @apprentices.filter(young => young.visits.last()?.day == @day()).map(young => young.who)
+}
+
 // Moves an object, or trades it with the one that's already there.
 pub fn Season.rearrange(edit self, from: Place, to: Place) {
   claim identical(self, Season { ..old self, ground: @ground })

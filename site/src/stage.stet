@@ -11,6 +11,7 @@ import ./plan { Point }
 import ./scenery { Clearing }
 import ./trails { Trails }
 import ./wording
+import ./young_males { Onlookers }
 
 pub view Stage() {
   <svg
@@ -36,6 +37,7 @@ pub view Stage() {
         if not game.is_night { <Trails/> }
       </g>
       for piece in pieces_of(game.ground, game.heap) { <Lying piece={piece}/> }
+      if not game.is_night { <Onlookers/> }
       <Owner/>
       <Dragged/>
     </g>

@@ -1,0 +1,51 @@
+// The apprentices, at home on their practice stages and on their visits to ours.
+import ./apprentices { Apprentice, Youngster }
+import ./bird_art { Bird }
+import ./game
+import ./miniature { Miniature }
+
+pub view YoungMales() {
+  <div class="young-males">
+    for apprentice in game.current.apprentices key apprentice.who {
+      <YoungMale apprentice={apprentice}/>
+    }
+  </div>
+}
+
+view YoungMale(apprentice: Apprentice) {
+  <article class={apprentice.who.name}>
+    <div class="about">
+      <svg viewBox="-4 -22 146 120" aria-hidden="true"><Bird plumage={:olive}/></svg>
+      <h3>{apprentice.who.label}</h3>
+      <p>{progress(apprentice)}</p>
+      if apprentice.next_visit(game.current.day()) is some(day) {
+        <p>"He'll visit on day {day}."</p>
+      }
+    </div>
+    if apprentice.visits.last() is some(visit) {
+      <Miniature display={visit.display} caption="What he saw on day {visit.day}"/>
+    } else {
+      <p class="unseen">"He hasn't seen your stage."</p>
+    }
+    <Miniature display={apprentice.practice} caption="His practice stage"/>
+  </article>
+}
+
+fn progress(apprentice: Apprentice) -> Text {
+  visit = apprentice.visits.last() else return "He has nothing to copy yet."
+  seen = visit.display.count(look => look is not none)
+  "He has copied {apprentice.copied_from(visit.display)} of {seen.with_noun("object", "objects")}."
+}
+
+// Where each one stands to watch, in the picture of the stage.
+table lookout(who: Youngster) -> Str {
+  :pip  => "translate(128 52) scale(-0.72 0.72)"
+  :tuck => "translate(832 52) scale(0.72)"
+  :wisp => "translate(384 614) scale(-0.66 0.66)"
+}
+
+pub view Onlookers() {
+  for who in game.current.onlookers() key who {
+    <g class="onlooker" transform={lookout(who)}><Bird plumage={:olive}/></g>
+  }
+}

@@ -1,0 +1,43 @@
+import test_tabs { BrowserTab, css }
+import ./browsing { carry, open_with, sleep_on_it }
+import ./samples { item }
+
+with test_tabs
+
+fn open_five_good_objects() -> BrowserTab {
+  open_with([
+    (0, item(:small, :blue, :shell)),
+    (2, item(:small, :white, :shell)),
+    (4, item(:small, :red, :shell)),
+    (6, item(:small, :yellow, :shell)),
+    (7, item(:large, :blue, :cap)),
+  ])
+}
+
+test "a young male copies the corrected stage, and only once he has visited" {
+  tab = open_five_good_objects()
+  sleep_on_it(tab)
+  expect tab.count(css(".onlooker")) == 1 and tab.is_visible("Pip has come to study the stage.")
+  tab.click("Young males")
+  expect tab.texts(css(".pip p")) == ["He has copied 4 of 5 objects.", "He'll visit on day 4."]
+  expect tab.count(css(".pip figure:nth-of-type(1) [data-spot='24'] .tint-blue")) == 1
+  expect tab.count(css(".pip figure:nth-of-type(2) [data-spot]")) == 4
+  expect tab.texts(css(".tuck p"))
+    == ["He has nothing to copy yet.", "He'll visit on day 3.", "He hasn't seen your stage."]
+  expect tab.count(css(".tuck [data-spot]")) == 0
+}
+
+test "two young males who came on different days copy different displays" {
+  tab = open_five_good_objects()
+  sleep_on_it(tab)
+
+  // The first find is parked on the gift leaf, to make room in the basket for the blue shell.
+  carry(tab, 34, 32)
+  carry(tab, 0, 34)
+  sleep_on_it(tab)
+  tab.click("Young males")
+  expect tab.texts(css(".tuck figcaption")) == ["What he saw on day 3", "His practice stage"]
+  expect tab.count(css(".pip figure:nth-of-type(2) [data-spot='0']")) == 1
+  expect tab.count(css(".tuck figure:nth-of-type(2) [data-spot='0']")) == 0
+  expect tab.count(css(".tuck figure:nth-of-type(2) [data-spot='24']")) == 1
+}
