@@ -1,6 +1,7 @@
 import widgets/tabs
 import ./controls { Controls }
 import ./courtship { Courtship }
+import ./diary { Diary }
 import ./game
 import ./hand
 import ./her_view { HerView }
@@ -14,6 +15,7 @@ table Outlook | label: Str {
   stage       | "The stage"
   hers        | "Her view"
   young       | "Young males"
+  diary       | "Diary"
 }
 
 var outlook = Outlook.stage
@@ -51,6 +53,7 @@ view Page() {
           :stage => <Stage/>
           :hers => <HerView/>
           :young => <YoungMales/>
+          :diary => <Diary/>
         }
       </tabs.Panel>
       <Controls is_at_stage={@outlook == :stage}/>

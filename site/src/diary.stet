@@ -1,0 +1,51 @@
+// Every night so far, and all that's on the heap.
+import ./game
+import ./item_art { Thumbnail }
+import ./miniature { Miniature }
+import ./night { Night }
+import ./report { Corrections }
+import ./visitor { seconds_stayed }
+import ./wording { duration }
+
+pub view Diary() {
+  <div class="diary">
+    <Heap/>
+    if game.current.nights.is_empty() {
+      <section>
+        <p>"Each night's corrections will be written here. Let night fall to begin."</p>
+      </section>
+    }
+    for i, night in reverse game.current.nights key i { <Entry number={i + 1} night={night}/> }
+  </div>
+}
+
+view Heap() {
+  <section>
+    <h3>"His discard heap"</h3>
+    <p>
+      if game.heap.is_empty() {
+        "He hasn't rejected anything yet."
+      } else {
+        "What he rejects stays here for good."
+      }
+    </p>
+    <ul class="heap">
+      for item in game.heap {
+        <li><Thumbnail look={item.look} is_wilted={item.is_wilted()}/>{item.name()}</li>
+      }
+    </ul>
+  </section>
+}
+
+view Entry(number: Int, night: Night) {
+  <section class="entry">
+    <div>
+      <h3>"Night {number}"</h3>
+      <Corrections night={night}/>
+    </div>
+    <Miniature
+      display={night.dawn().display()}
+      caption="At dawn she stayed {duration(seconds_stayed(game.current, night))}"
+    />
+  </section>
+}
