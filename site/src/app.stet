@@ -2,6 +2,7 @@ import widgets/tabs
 import ./controls { Controls }
 import ./courtship { Courtship }
 import ./diary { Diary }
+import ./ending { Outcome, StartOver }
 import ./game
 import ./hand
 import ./her_view { HerView }
@@ -37,6 +38,7 @@ view Page() {
     <header>
       <h1>"The Bowerbird " <em>"Disagrees"</em></h1>
       <p class="day">"Day {game.current.day()} of {last_day}"</p>
+      <StartOver/>
     </header>
     <div class="clearing">
       <tabs.Tabs
@@ -50,7 +52,7 @@ view Page() {
       </tabs.Tabs>
       <tabs.Panel id="outlook">
         match @outlook {
-          :stage => <Stage/>
+          :stage => <Stage key={game.current.seed}/>
           :hers => <HerView/>
           :young => <YoungMales/>
           :diary => <Diary/>
@@ -58,6 +60,9 @@ view Page() {
       </tabs.Panel>
       <Controls is_at_stage={@outlook == :stage}/>
     </div>
-    <aside><Report/><Courtship/><Notebook/></aside>
+    <aside>
+      if game.current.is_over() { <Outcome/> } else { <Report/> }
+      <Courtship/><Notebook/>
+    </aside>
   </main>
 }

@@ -1,4 +1,7 @@
+import json
 import test_tabs { css, open_tab }
+import ./browsing { open_season, sleep_on_it }
+import ./samples { item, season_of }
 
 with test_tabs
 
@@ -6,4 +9,41 @@ test "the first morning has the storm's litter and a full basket" {
   tab = open_tab("/")
   expect tab.is_visible("Day 1 of 10")
   expect tab.count(css(".piece")) == 8 + 6
+}
+
+test "a save that breaks the rules is refused, and a new season begins" {
+  var played = season_of([(0, item(:small, :green, :shell))])
+  played.end_day()
+  tab = open_season(played)
+  expect tab.is_visible("Day 2 of 10")
+
+  // A bird who likes green would never have thrown that shell out.
+  saved = tab.stored(:local, "bowerbird") else panic("nothing was saved")
+  tab.store(:local, "bowerbird", saved.replace(`"colors":["blue"`, `"colors":["green"`))
+  tab.reload()
+  expect tab.is_visible("Day 1 of 10")
+}
+
+test "two tabs that both let night fall spend just one" {
+  tab = open_season(season_of([]))
+  var ahead = season_of([])
+  ahead.end_day()
+  tab.store(:local, "bowerbird", json.encode(game.Save { season: ahead }), is_heard: false)
+  sleep_on_it(tab)
+  expect tab.is_visible("Day 2 of 10")
+}
+
+test "every tab fits a phone" {
+  tab = open_tab("/")
+  tab.resize(360, 740)
+  sleep_on_it(tab)
+  for outlook in Outlook.all {
+    tab.click(outlook.label)
+    expect not tab.overflows_horizontally(css("html"))
+  }
+}
+
+test "random play never breaks the page" {
+  set_time_limit(120s)
+  open_tab("/").run_random_steps(80)
 }

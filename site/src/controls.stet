@@ -2,39 +2,30 @@
 import icons { Icon }
 import ./game
 import ./hand
+import ./season { last_day }
 
 pub view Controls(is_at_stage: Bool) {
-  live wilted = game.ground.count_wilted()
-
   <div class="controls">
     <p class="hint" role="status">
       if is_at_stage { {hint()} }
     </p>
+    if not game.current.is_over() { <Buttons/> }
+  </div>
+}
+
+// Skipping has a button of its own, so that a late click on it can't spend another night.
+view Buttons() {
+  live wilted = game.ground.count_wilted()
+
+  <div class="buttons" tabindex="-1">
     if game.is_night {
-      <button
-        on.click={
-          game.skip_to_dawn()
-          Window.focus("nightfall")
-        }
-      >
-        "Skip to dawn"
-      </button>
-    } else if @wilted > 0 and game.can_arrange {
-      <button
-        on.click={
-          game.replace_wilted()
-          Window.focus("nightfall")
-        }
-      >
+      <button on.click={game.skip_to_dawn()}>"Skip to dawn"</button>
+    } else if @wilted > 0 {
+      <button on.click={game.replace_wilted()}>
         <Icon name={icons.flower_2}/>"Replace {@wilted} wilted"
       </button>
     }
-    <button
-      id="nightfall"
-      class="primary"
-      aria-disabled={not game.can_arrange}
-      on.click={game.spend_night()}
-    >
+    <button class="primary" aria-disabled={game.is_night} on.click={game.spend_night()}>
       <Icon name={icons.moon}/>"Let night fall"
     </button>
   </div>
@@ -42,9 +33,17 @@ pub view Controls(is_at_stage: Bool) {
 
 fn hint() -> Text {
   if game.is_night { return "Hush. He's at work." }
+  if game.current.is_over() {
+    return "The season is over. See it through her eyes, or look in on the young males."
+  }
+
   if hand.held_item is some(item) { return "Where should the {item.name()} go?" }
   if game.ground.count_wilted() > 0 {
     return "Anything wilted will cost him a move to throw out, unless you replace it."
+  }
+
+  if game.current.day() == last_day - 1 {
+    return "She chooses at dawn, so this is your last chance to help."
   }
 
   match game.ground.count_in_basket() {

@@ -12,7 +12,9 @@ const beat_length = 850ms
 pub data Save { season: Season, guesses: List<Guess> = [] }
 pub Save is Json
 
-var first_seed = Random.below(1_000_000_000)
+fn new_seed() -> Int { Random.below(1_000_000_000) }
+
+var first_seed = new_seed()
 live saved = storage.slot("bowerbird", Save { season: Season(@first_seed) })
 
 var playing: Playback? = none
@@ -36,7 +38,14 @@ pub fn replace_wilted() {
   })
 }
 
-pub fn toggle_guess(guess: Guess) { @saved.change(it => toggle(edit it.guesses, guess)) }
+pub fn toggle_guess(guess: Guess) {
+  @saved.change(it => if not it.season.is_over() { toggle(edit it.guesses, guess) })
+}
+
+pub fn begin_season() {
+  skip_to_dawn()
+  @saved.set(Save { season: Season(new_seed()) })
+}
 
 // The whole night is saved at once, so a reload in the middle of it lands on the next morning.
 pub action spend_night() {
@@ -44,7 +53,9 @@ pub action spend_night() {
 
   if not @can_arrange { return }
   evening = copy @current
-  @saved.change(it => it.season.end_day())
+
+  // Another tab may have spent this night already.
+  @saved.change(it => if it.season.day() == evening.day() { it.season.end_day() })
   night = copy (@saved.value.season.nights.get(evening.nights.size) else return)
   start = Playback { evening, night }
   for beat in 0..=start.last_beat() {

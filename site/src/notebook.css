@@ -25,10 +25,14 @@ small { font-size: .75rem; text-align: center; white-space: nowrap; color: var(-
   color: var(--ink);
 }
 
-.box:hover { background: white }
+.box:enabled:hover:not([aria-pressed="true"]) { background: white }
 .box:focus-visible { outline: 2px solid var(--ink) }
 .box[aria-pressed="true"] { border-color: var(--ink); background: #ecc873 }
 .box[aria-pressed="true"]::after { content: "✓"; position: absolute; right: 4px; font-size: .8rem }
+.box:disabled { opacity: 1 }
+.box.truth { background: #35573a; color: white }
+.box.mistake { background: #eeb9a6 }
+.box.mistake[aria-pressed="true"]::after { content: "✗" }
 .tally { font-size: .8rem; font-weight: 700; line-height: 1; letter-spacing: 1px }
 
 @media (pointer: coarse) {

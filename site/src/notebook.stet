@@ -9,7 +9,11 @@ pub view Notebook() {
   <section class="notebook">
     <header>
       <h2>"Field notes"</h2>
-      <p>"Strokes tally his moves. Tick a guess to chalk it on the stage."</p>
+      if game.current.is_over() {
+        <p>"The dark boxes show what he really wanted."</p>
+      } else {
+        <p>"Strokes tally his moves. Tick a guess to chalk it on the stage."</p>
+      }
     </header>
     <Colors/>
     <Sizes/>
@@ -59,11 +63,16 @@ view Treasures() {
 
 view Box(guess: Guess, label: Str, children: view()) {
   live sightings = guess.sightings(game.current.nights)
+  live is_over = game.current.is_over()
+  live is_truth = @is_over and guess.is_right(game.current.taste)
 
   <button
     class="plain box"
+    class.truth={@is_truth}
+    class.mistake={@is_over and not @is_truth and game.guesses.has(guess)}
+    disabled={@is_over}
     title={label}
-    aria-label={label}
+    aria-label={if @is_truth { "It's true that {label}" } else { label }}
     aria-description={
       if @sightings > 0 { "seen {@sightings.with_noun("time", "times")}" } else { none }
     }

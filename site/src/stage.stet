@@ -2,6 +2,7 @@
 import ./arrows { Direction }
 import ./bird_art { Bird }
 import ./chalk { Chalk }
+import ./ending { Bride }
 import ./game
 import ./hand
 import ./item_art { ItemArt }
@@ -10,6 +11,7 @@ import ./places { Place, basket_start, place_count }
 import ./plan { Point }
 import ./scenery { Clearing }
 import ./trails { Trails }
+import ./visitor
 import ./wording
 import ./young_males { Onlookers }
 
@@ -21,7 +23,7 @@ pub view Stage() {
     class.holding={hand.held is not none}
     viewBox="0 0 {plan.width} {plan.height}"
     role="group"
-    aria-label="The stage"
+    aria-label="The stage, the gift leaf and your basket"
     on.pointerdown={press(event)}
     on.pointermove={hand.move_to(event.id, point_in_picture(event))}
     on.pointerup={hand.release(event.id)}
@@ -38,6 +40,7 @@ pub view Stage() {
       </g>
       for piece in pieces_of(game.ground, game.heap) { <Lying piece={piece}/> }
       if not game.is_night { <Onlookers/> }
+      if visitor.is_won(game.current) { <Bride/> }
       <Owner/>
       <Dragged/>
     </g>

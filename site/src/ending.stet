@@ -1,0 +1,51 @@
+// The last dawn, and the way on to another season.
+import widgets/dialog
+import ./bird_art { Bird }
+import ./game
+import ./guesses { secret_count }
+import ./visitor { is_won }
+
+pub view Outcome() {
+  live right = game.guesses.count(guess => guess.is_right(game.current.taste))
+
+  <section class="outcome" class.won={is_won(game.current)}>
+    if is_won(game.current) {
+      <h2>"She stays!"</h2>
+      <p>"She steps into the avenue, and he takes all the credit."</p>
+    } else {
+      <h2>"She flies on"</h2>
+      <p>"There's another bower down the gully. He blames you."</p>
+    }
+    <p>"You worked out {@right} of his {secret_count} secrets. They're all in your notes now."</p>
+    <button class="primary" on.click={game.begin_season()}>"Help another bird"</button>
+  </section>
+}
+
+pub view StartOver() {
+  <button class="ghost small" on.click={await start_over()}>"Start over"</button>
+  <dialog.ConfirmDialog/>
+}
+
+fn start_over() {
+  detail = "This stage and your notes will be lost, and the next bird will have a taste of his own."
+  is_sure = game.current.is_over()
+    or await dialog.confirm(
+      "Leave this bird?",
+      detail: detail,
+      accept: "Leave him",
+      is_destructive: true,
+    )
+  if is_sure { game.begin_season() }
+}
+
+// The female, in the picture of the stage, once she has chosen him.
+pub view Bride() {
+  <g class="bride">
+    <g transform="translate(524 586) scale(-0.9 0.9)"><Bird plumage={:olive}/></g>
+    for i in 0..3 {
+      <g transform="translate({528 + i * 18} {556 - i % 2 * 14})">
+        <path class="heart" d="M0 10C-20-4-8-18 0-7 8-18 20-4 0 10" style.animation-delay="{-i}s"/>
+      </g>
+    }
+  </g>
+}

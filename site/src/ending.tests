@@ -1,0 +1,59 @@
+import test_tabs { css }
+import ./browsing { carry, name_at, open_season, open_with, sleep_on_it }
+import ./samples { arrange_well, item, season_of }
+import ./season { Season, last_day }
+
+with test_tabs
+
+fn last_evening(play: fn(edit Season)) -> Season {
+  var played = season_of([(0, item(:small, :blue, :shell))])
+  while played.day() < last_day - 1 {
+    played.end_day()
+    play(edit played)
+  }
+
+  played
+}
+
+test "a well kept stage wins her, and the notebook is marked against his real taste" {
+  tab = open_season(last_evening(it => arrange_well(edit it)))
+  for label in [
+    "blue goes far left",
+    "red goes left",
+    "green goes on the heap",
+    "he treasures feathers",
+  ] {
+    tab.click(label)
+  }
+
+  expect tab.count(css(".truth")) == 0 and tab.count(css(".bride")) == 0
+  sleep_on_it(tab)
+  expect tab.is_visible("She stays!") and tab.count(css(".bride")) == 1
+  expect tab.is_visible("You worked out 3 of his 10 secrets. They're all in your notes now.")
+  expect tab.count(css(".truth")) == 10 and tab.count(css(".mistake")) == 1
+  expect tab.count(css(".truth[title='medium goes in row 3']")) == 1
+  expect tab.is_disabled(css(".truth[title='red goes right']"))
+}
+
+test "a bare stage loses her, can't be changed afterward, and leads on to another bird" {
+  tab = open_season(last_evening(_ => {}))
+  tab.click("red goes left")
+  sleep_on_it(tab)
+  expect tab.is_visible("She flies on") and tab.count(css(".bride")) == 0
+  carry(tab, 0, 1)
+  expect name_at(tab, 0) == "small blue shell" and not tab.is_visible("Let night fall")
+  tab.click("Help another bird")
+  expect tab.is_visible("Day 1 of 10") and tab.is_visible("Let night fall")
+  expect tab.count(css(".box[aria-pressed=true]")) == 0
+}
+
+test "starting over asks first, and cuts a night short" {
+  tab = open_with([(0, item(:small, :green, :shell))])
+  tab.click("Start over")
+  tab.click("Cancel")
+  expect tab.count(css(".piece")) == 1
+  tab.click("Let night fall")
+  tab.click("Start over")
+  tab.click("Leave him")
+  expect tab.count(css(".piece")) == 14 and tab.count(css(".night")) == 0
+}
