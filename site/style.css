@@ -24,7 +24,7 @@ html, body, .page { background: var(--forest); color: var(--cream) }
 .page {
   --picture-width: clamp(36rem, (100dvh - 10.75rem) * 4 / 3, 70rem);
   display: grid;
-  grid-template-columns: minmax(0, var(--picture-width)) minmax(22rem, 27rem);
+  grid-template-columns: minmax(0, var(--picture-width)) clamp(22rem, 32vw, 27rem);
   justify-content: center;
   align-items: start;
   gap: .5rem 1.5rem;
@@ -37,7 +37,7 @@ h1 { font-size: 1.75rem; margin: 0 auto 0 0 }
 h1 em { color: var(--gold) }
 .day { margin: 0; font: 1.2rem var(--font-heading) }
 
-h2 { font-size: 1.25rem; margin: 0 }
+:where(aside) h2 { font-size: 1.25rem; margin: 0 }
 
 aside { display: grid; gap: .75rem; font-size: .92rem }
 aside > section { padding: .8rem 1rem; border-radius: 14px; background: var(--card-green) }
@@ -64,7 +64,8 @@ aside > section { padding: .8rem 1rem; border-radius: 14px; background: var(--ca
 
 @media (max-width: 56rem) {
   .page { grid-template-columns: minmax(0, 44rem); padding: .5rem; gap: .75rem }
-  h1 { font-size: 1.3rem }
-  .day { font-size: 1rem }
+  .page > header { gap: .25rem }
+  h1 { font-size: 1.2rem }
+  .day { font-size: .95rem }
   .scene .label { font-size: 27px }
 }

@@ -47,3 +47,11 @@ test "random play never breaks the page" {
   set_time_limit(120s)
   open_tab("/").run_random_steps(80)
 }
+
+test "the game goes on when the browser can't save it" {
+  tab = open_tab("/")
+  tab.set_storage_full(true)
+  sleep_on_it(tab)
+  sleep_on_it(tab)
+  expect tab.is_visible("Day 3 of 10")
+}

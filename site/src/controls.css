@@ -6,5 +6,6 @@
 @media (max-width: 56rem) {
   .controls { flex-wrap: wrap }
   .hint { flex-basis: 100%; min-height: 2.6em }
-  .buttons, button { flex: 1 }
+  .buttons { flex: 1; display: grid; grid-template-columns: 1fr 1fr }
+  .primary { grid-column: 2 }
 }

@@ -19,7 +19,7 @@ pub view Courtship() {
           "She visits at dawn"
         }
       </h2>
-      <p>"To win her, hold her for {duration(seconds_to_win)} on day {last_day}."</p>
+      <p>"It takes a visit of {duration(seconds_to_win)} on day {last_day} to win her."</p>
     </div>
     <ol aria-label="Her visits" style.--goal="{percent(seconds_to_win)}%">
       for day in 2..=last_day {

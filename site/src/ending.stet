@@ -1,4 +1,5 @@
 // The last dawn, and the way on to another season.
+import icons { Icon }
 import widgets/dialog
 import ./bird_art { Bird }
 import ./game
@@ -22,7 +23,9 @@ pub view Outcome() {
 }
 
 pub view StartOver() {
-  <button class="ghost small" on.click={await start_over()}>"Start over"</button>
+  <button class="ghost small" aria-label="Start over" on.click={await start_over()}>
+    <Icon name={icons.rotate_ccw}/><span class="wide-only">"Start over"</span>
+  </button>
   <dialog.ConfirmDialog/>
 }
 

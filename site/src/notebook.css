@@ -1,5 +1,5 @@
 section.notebook { --ink: #352b1b; --pencil: #675a40; display: grid; gap: .45rem; background: #efe4c6; color: var(--ink) }
-p { margin: 0; font-size: .8rem; line-height: 1.3; color: var(--pencil) }
+p { max-width: none; margin: 0; font-size: .8rem; line-height: 1.3; color: var(--pencil) }
 h2, h3 { color: var(--ink) }
 h3 { margin: 0; font-size: .95rem }
 small { font-size: .75rem; text-align: center; white-space: nowrap; color: var(--pencil) }
@@ -7,6 +7,7 @@ small { font-size: .75rem; text-align: center; white-space: nowrap; color: var(-
 .sheet { display: grid; grid-template-columns: 4.8rem repeat(5, 1fr); gap: 2px 3px; align-items: center }
 .sheet.sizes { grid-template-columns: 4.8rem repeat(4, 1fr) }
 .sheet p { grid-column: 1 / -1 }
+.treasures :global(.art) { --tint: #cfa562 }
 .name { display: flex; align-items: center; gap: .4rem; font-size: .85rem }
 .dot { width: .9rem; height: .9rem; border: 1px solid #0006; border-radius: 50%; background: var(--tint, #b7a67f) }
 .dot.small { scale: .5 }

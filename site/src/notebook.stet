@@ -12,7 +12,9 @@ pub view Notebook() {
       if game.current.is_over() {
         <p>"The dark boxes show what he really wanted."</p>
       } else {
-        <p>"Strokes tally his moves. Tick a guess to chalk it on the stage."</p>
+        <p>
+          "Strokes tally his moves, though he'll compromise if the best spot is taken. " "Tick a guess to chalk it on the stage."
+        </p>
       }
     </header>
     <Colors/>

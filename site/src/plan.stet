@@ -62,10 +62,10 @@ pub fn place_near(point: Point) -> Place? {
   if point_of(nearest).distance_to(point) <= reach { nearest } else { none }
 }
 
-// The heap grows in a spiral, so that nothing on it is buried.
+// The heap grows in a spiral, so that the oldest objects still show.
 pub fn on_heap(index: Int) -> Point {
-  (angle, distance) = (F64(index) * 2.4, 17.0 * F64(index).sqrt())
-  heap_center.shifted(1.15 * distance * angle.cos(), 0.55 * distance * angle.sin())
+  (angle, distance) = (F64(index) * 2.4, 30.0 * F64(index).pow(0.34))
+  heap_center.shifted(1.1 * distance * angle.cos(), 0.55 * distance * angle.sin())
 }
 
 // Returns the outline of a part of the fan, as an SVG path.

@@ -23,7 +23,7 @@ pub view Report() {
 view Welcome() {
   <h2>"A storm has wrecked his stage"</h2>
   <p>
-    "A female will choose her mate on day {last_day}, and he could use some help. He has firm ideas "
+    "Help him put it right before the female chooses her mate on day {last_day}. He has firm ideas "
     "about where each color goes and how sizes should grow with distance. He won't tell you what they are."
   </p>
   <p>

@@ -31,7 +31,7 @@ test "dawn lists his corrections, and the stage shows them" {
 test "he says so when he has nothing to correct" {
   tab = open_with([(0, item(:small, :blue, :shell))])
   sleep_on_it(tab)
-  expect tab.texts(css(".report h2")) == ["For once, he agrees"]
+  expect tab.texts(css(".report h2")) == ["He agrees"]
   expect tab.is_visible("He found nothing that one move would improve.")
 }
 

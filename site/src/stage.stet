@@ -35,11 +35,11 @@ pub view Stage() {
     <g class="actors" aria-hidden="true">
       <rect class="darkness" width={plan.width} height={plan.height}/>
       <Fireflies/>
-      <g class="trails">
-        if not game.is_night { <Trails/> }
-      </g>
       for piece in pieces_of(game.ground, game.heap) { <Lying piece={piece}/> }
-      if not game.is_night { <Onlookers/> }
+      if not game.is_night {
+        <g class="trails"><Trails/></g>
+        <Onlookers/>
+      }
       if visitor.is_won(game.current) { <Bride/> }
       <Owner/>
       <Dragged/>

@@ -24,9 +24,11 @@ view Trail(number: Int, move: Move, trip: Trip) {
   end = step_toward(trip.to, bend, radius + 8.0)
 
   <g class="trail">
-    <g class="ghost-item" transform="translate({trip.from.pair()}) scale({radius / 10.0})">
-      <ItemArt item={move.item}/>
-    </g>
+    if game.ground.at(move.from) is none {
+      <g class="ghost-item" transform="translate({trip.from.pair()}) scale({radius / 10.0})">
+        <ItemArt item={move.item}/>
+      </g>
+    }
     <path class="track" d="M{start.pair()}Q{bend.pair()} {end.pair()}"/>
     <path
       class="arrow"

@@ -30,7 +30,7 @@ pub fn move_sentence(move: Move) -> Text {
 // Placing a gift is no criticism of the player, so it doesn't count here.
 pub fn verdict(night: Night) -> Str {
   match night.moves.count(move => move.from < stage_size or move.to is none) {
-    0 => if night.moves.is_empty() { "For once, he agrees" } else { "He accepts your gift" }
+    0 => if night.moves.is_empty() { "He agrees" } else { "He accepts your gift" }
     1 => "He has one small note"
     else => "He disagrees"
   }

@@ -34,13 +34,16 @@ view YoungMale(apprentice: Apprentice) {
 fn progress(apprentice: Apprentice) -> Text {
   visit = apprentice.visits.last() else return "He has nothing to copy yet."
   seen = visit.display.count(look => look is not none)
-  "He has copied {apprentice.copied_from(visit.display)} of {seen.with_noun("object", "objects")}."
+  copied = apprentice.copied_from(visit.display)
+  older = apprentice.practice.count(look => look is not none) - copied
+  leftovers = if older > 0 { ", and has {older} left from an earlier visit" } else { "" }
+  "He has copied {copied} of {seen.with_noun("object", "objects")}{leftovers}."
 }
 
 // Where each one stands to watch, in the picture of the stage.
 table lookout(who: Youngster) -> Str {
-  :pip  => "translate(128 52) scale(-0.72 0.72)"
-  :tuck => "translate(832 52) scale(0.72)"
+  :pip  => "translate(116 28) scale(-0.72 0.72)"
+  :tuck => "translate(844 28) scale(0.72)"
   :wisp => "translate(384 614) scale(-0.66 0.66)"
 }
 

@@ -1,5 +1,7 @@
 import test_tabs { BrowserTab, css }
 import ./browsing { carry, open_with, sleep_on_it }
+import ./ground { Display }
+import ./items { Look }
 import ./samples { item }
 
 with test_tabs
@@ -40,4 +42,12 @@ test "two young males who came on different days copy different displays" {
   expect tab.count(css(".pip figure:nth-of-type(2) [data-spot='0']")) == 1
   expect tab.count(css(".tuck figure:nth-of-type(2) [data-spot='0']")) == 0
   expect tab.count(css(".tuck figure:nth-of-type(2) [data-spot='24']")) == 1
+}
+
+test "what he hasn't yet cleared away is put down to an earlier visit" {
+  shell = Look { kind: :shell, color: :blue, bulk: :small }
+  back_row: Display = List.filled_by(32, spot => if spot >= 30 { some(shell) } else { none })
+  front_row: Display = List.filled_by(32, spot => if spot < 5 { some(shell) } else { none })
+  pip = Apprentice(:pip).after_morning(2, back_row).after_morning(4, front_row)
+  expect progress(pip) == "He has copied 4 of 5 objects, and has 2 left from an earlier visit."
 }
