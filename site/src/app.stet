@@ -8,7 +8,7 @@ import ./hand
 import ./her_view { HerView }
 import ./notebook { Notebook }
 import ./report { Report }
-import ./season { last_day }
+import ./rules/season { last_day }
 import ./stage { Stage }
 import ./young_males { YoungMales }
 

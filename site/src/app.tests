@@ -1,7 +1,7 @@
 import json
 import test_tabs { css, open_tab }
 import ./browsing { open_season, sleep_on_it }
-import ./samples { item, season_of }
+import ./rules/samples { item, season_of }
 
 with test_tabs
 

@@ -1,5 +1,5 @@
 // Where the arrow keys lead. They treat the fan as a grid, with the basket and the leaf below it.
-import ./places { Place, basket_start, stage_size }
+import ./rules/places { Place, basket_start, stage_size }
 
 pub table Direction | x: Int | y: Int {
   left              | -1     | 0

@@ -1,4 +1,4 @@
-import ./places { place_count }
+import ./rules/places { place_count }
 
 test "the arrow keys can reach every place from any other" {
   var reached: List<Place> = [each(0..place_count)], done = 0

@@ -1,12 +1,12 @@
 // Helpers for the tests that open the page.
 import json
 import test_tabs { BrowserTab, css, open_blank_tab }
+import ./art/plan
 import ./game { Save }
-import ./items { Item }
-import ./places { Place }
-import ./plan
-import ./samples { season_of }
-import ./season { Season }
+import ./rules/items { Item }
+import ./rules/places { Place }
+import ./rules/samples { season_of }
+import ./rules/season { Season }
 
 pub fn open_season(saved: Season) -> BrowserTab {
   tab = open_blank_tab()

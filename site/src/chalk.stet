@@ -1,7 +1,7 @@
 // The player's guesses, chalked on the stage.
+import ./art/plan
 import ./game
-import ./places { column_count }
-import ./plan
+import ./rules/places { column_count }
 
 pub view Chalk() {
   for guess in game.guesses key guess {

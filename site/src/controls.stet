@@ -2,7 +2,7 @@
 import icons { Icon }
 import ./game
 import ./hand
-import ./season { last_day }
+import ./rules/season { last_day }
 
 pub view Controls(is_at_stage: Bool) {
   <div class="controls">

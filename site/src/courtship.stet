@@ -1,7 +1,7 @@
 // How long the female has stayed on each morning so far.
 import ./game
-import ./season { last_day }
-import ./visitor { seconds_stayed, seconds_to_win }
+import ./rules/season { last_day }
+import ./rules/visitor { seconds_stayed, seconds_to_win }
 import ./wording { duration }
 
 // A bar of this many seconds fills the chart. It's about the best that a season's finds allow.

@@ -1,6 +1,6 @@
 import test_tabs { css }
 import ./browsing { open_with, sleep_on_it }
-import ./samples { item }
+import ./rules/samples { item }
 
 test "her stay is judged after his corrections, and is charted by day" with test_tabs {
   feather = item(:small, :blue, :feather)

@@ -1,10 +1,10 @@
 // Every night so far, and all that's on the heap.
+import ./art/item_art { Thumbnail }
+import ./art/miniature { Miniature }
 import ./game
-import ./item_art { Thumbnail }
-import ./miniature { Miniature }
-import ./night { Night }
 import ./report { Corrections }
-import ./visitor { seconds_stayed }
+import ./rules/night { Night }
+import ./rules/visitor { seconds_stayed }
 import ./wording { duration }
 
 pub view Diary() {

@@ -1,6 +1,6 @@
 import test_tabs { css }
 import ./browsing { open_with, sleep_on_it }
-import ./samples { item }
+import ./rules/samples { item }
 
 test "the diary has the latest night first, and the heap keeps everything" with test_tabs {
   tab = open_with([(0, item(:small, :blue, :flower)), (9, item(:large, :green, :cap))])

@@ -1,10 +1,10 @@
 // The last dawn, and the way on to another season.
 import icons { Icon }
 import widgets/dialog
-import ./bird_art { Bird }
+import ./art/bird_art { Bird }
 import ./game
-import ./guesses { secret_count }
-import ./visitor { is_won }
+import ./rules/guesses { secret_count }
+import ./rules/visitor { is_won }
 
 pub view Outcome() {
   live right = game.guesses.count(guess => guess.is_right(game.current.taste))

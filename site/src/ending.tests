@@ -1,7 +1,7 @@
 import test_tabs { css }
 import ./browsing { carry, name_at, open_season, open_with, sleep_on_it }
-import ./samples { arrange_well, item, season_of }
-import ./season { Season, last_day }
+import ./rules/samples { arrange_well, item, season_of }
+import ./rules/season { Season, last_day }
 
 with test_tabs
 

@@ -1,10 +1,10 @@
 // The game in progress, which is kept in the browser.
 import json { Json }
 import storage
-import ./guesses { Guess, toggle }
-import ./places { Place }
 import ./playback { Playback, at_rest }
-import ./season { Season }
+import ./rules/guesses { Guess, toggle }
+import ./rules/places { Place }
+import ./rules/season { Season }
 
 // stage.css gives the bird a little less than this to get anywhere.
 const beat_length = 850ms

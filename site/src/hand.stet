@@ -1,7 +1,7 @@
 // The player's hand. An object can be dragged, or picked up by one press and put down by another.
+import ./art/plan { Point }
 import ./game
-import ./places { Place }
-import ./plan { Point }
+import ./rules/places { Place }
 
 // A press that travels no further than this is a click with a shaky hand.
 const drag_threshold = 14.0

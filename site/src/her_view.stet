@@ -1,11 +1,11 @@
 // The stage as the female sees it, from between the walls of the avenue.
-import ./bird_art { Bird }
-import ./foliage { Wall, fern, leaves, twigs }
+import ./art/bird_art { Bird }
+import ./art/foliage { Wall, fern, leaves, twigs }
+import ./art/item_art { ItemArt }
+import ./art/perspective { Sight, even_spread }
+import ./art/plan { Point, height, width }
 import ./game
-import ./item_art { ItemArt }
-import ./perspective { Sight, even_spread }
-import ./places { stage_size }
-import ./plan { Point, height, width }
+import ./rules/places { stage_size }
 
 pub view HerView() {
   live seen = perspective.sights(game.ground)

@@ -1,6 +1,6 @@
 import test_tabs { css }
 import ./browsing { open_with }
-import ./samples { item }
+import ./rules/samples { item }
 
 with test_tabs
 

@@ -1,9 +1,9 @@
 // The notebook, where the player pencils in guesses beside a tally of what he has been seen to do.
+import ./art/item_art { Thumbnail }
 import ./game
-import ./guesses { Guess }
-import ./item_art { Thumbnail }
-import ./items { Bulk, Color, Kind, Look }
-import ./places { Wedge, row_count }
+import ./rules/guesses { Guess }
+import ./rules/items { Bulk, Color, Kind, Look }
+import ./rules/places { Wedge, row_count }
 
 pub view Notebook() {
   <section class="notebook">

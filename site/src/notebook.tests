@@ -1,6 +1,6 @@
 import test_tabs { BrowserTab, css }
 import ./browsing { open_with, sleep_on_it }
-import ./samples { item }
+import ./rules/samples { item }
 
 with test_tabs
 

@@ -1,8 +1,8 @@
 // The objects that the picture of the stage has to draw.
-import ./ground { Ground }
-import ./items { Item }
-import ./places { Place, place_count }
-import ./plan { Point }
+import ./art/plan { Point }
+import ./rules/ground { Ground }
+import ./rules/items { Item }
+import ./rules/places { Place, place_count }
 
 const heap_shrinkage = 0.7
 

@@ -1,10 +1,10 @@
 // Acts out a night that has already been decided and saved. In the first beat the light goes, each
 // move then takes one beat to fetch and one to carry, and in the last he hops home.
-import ./ground { Ground }
-import ./items { Item }
-import ./night { Night }
-import ./plan { Point }
-import ./season { Season }
+import ./art/plan { Point }
+import ./rules/ground { Ground }
+import ./rules/items { Item }
+import ./rules/night { Night }
+import ./rules/season { Season }
 
 pub data Playback { evening: Season, night: Night, beat: Int = 0 }
 

@@ -1,8 +1,8 @@
 // The morning's news.
+import ./art/item_art { Thumbnail }
 import ./game
-import ./item_art { Thumbnail }
-import ./night { Night, moves_per_night }
-import ./season { last_day }
+import ./rules/night { Night, moves_per_night }
+import ./rules/season { last_day }
 import ./wording
 
 pub view Report() {

@@ -1,6 +1,6 @@
 import test_tabs { BrowserTab, css, wait }
 import ./browsing { carry, name_at, open_with, place, sleep_on_it }
-import ./samples { item }
+import ./rules/samples { item }
 
 with test_tabs
 

@@ -1,17 +1,17 @@
 // The picture of the stage, where the player arranges things.
 import ./arrows { Direction }
-import ./bird_art { Bird }
+import ./art/bird_art { Bird }
+import ./art/item_art { ItemArt }
+import ./art/plan { Point }
+import ./art/scenery { Clearing }
 import ./chalk { Chalk }
 import ./ending { Bride }
 import ./game
 import ./hand
-import ./item_art { ItemArt }
 import ./pieces { Piece, pieces_of }
-import ./places { Place, basket_start, place_count }
-import ./plan { Point }
-import ./scenery { Clearing }
+import ./rules/places { Place, basket_start, place_count }
+import ./rules/visitor
 import ./trails { Trails }
-import ./visitor
 import ./wording
 import ./young_males { Onlookers }
 

@@ -1,6 +1,6 @@
 import test_tabs { BrowserTab, css, open_tab }
 import ./browsing { carry, name_at, open_with, place, point_at_place }
-import ./samples { item }
+import ./rules/samples { item }
 
 with test_tabs
 

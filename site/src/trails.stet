@@ -1,10 +1,10 @@
 // The tracks that show, by day, what he did last night.
 import math
+import ./art/item_art { ItemArt }
+import ./art/plan { Point }
 import ./game
-import ./item_art { ItemArt }
-import ./moves { Move }
-import ./plan { Point }
 import ./playback { Trip }
+import ./rules/moves { Move }
 
 pub view Trails() {
   night = game.current.nights.last() else return

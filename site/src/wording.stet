@@ -1,8 +1,8 @@
 // How the page puts things into words.
-import ./ground { Ground }
-import ./moves { Move }
-import ./night { Night }
-import ./places { Place, Spot, basket_start, stage_size }
+import ./rules/ground { Ground }
+import ./rules/moves { Move }
+import ./rules/night { Night }
+import ./rules/places { Place, Spot, basket_start, stage_size }
 
 pub fn spot_name(spot: Spot) -> Text {
   "{places.wedge_of(spot).label} row {places.row_of(spot) + 1}"

@@ -1,8 +1,8 @@
 // The apprentices, at home on their practice stages and on their visits to ours.
-import ./apprentices { Apprentice, Youngster }
-import ./bird_art { Bird }
+import ./art/bird_art { Bird }
+import ./art/miniature { Miniature }
 import ./game
-import ./miniature { Miniature }
+import ./rules/apprentices { Apprentice, Youngster }
 
 pub view YoungMales() {
   <div class="young-males">

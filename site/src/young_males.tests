@@ -1,8 +1,8 @@
 import test_tabs { BrowserTab, css }
 import ./browsing { carry, open_with, sleep_on_it }
-import ./ground { Display }
-import ./items { Look }
-import ./samples { item }
+import ./rules/ground { Display }
+import ./rules/items { Look }
+import ./rules/samples { item }
 
 with test_tabs
 

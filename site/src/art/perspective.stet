@@ -1,8 +1,8 @@
 // How the stage looks from inside the avenue, where distance makes things smaller. If the objects
 // grow with distance, they all seem about the same size from there.
-import ./ground { Ground }
-import ./items { Item }
-import ./places { Row, Spot, stage_size }
+import ../rules/ground { Ground }
+import ../rules/items { Item }
+import ../rules/places { Row, Spot, stage_size }
 import ./plan { Point }
 
 const horizon = 96.0

@@ -1,6 +1,6 @@
 // Where things are in the picture of the stage, which is seen from above and behind the avenue.
-import ./items { Bulk }
-import ./places { Place, Spot, basket_start, column_count, stage_size }
+import ../rules/items { Bulk }
+import ../rules/places { Place, Spot, basket_start, column_count, stage_size }
 
 pub const width = 960.0
 pub const height = 720.0

@@ -1,5 +1,5 @@
-import ./samples { arrange_well }
 import ./places { basket_start, stage_size, place_count }
+import ./samples { arrange_well }
 
 fn final_stay(seed: Int, play: fn(edit Season)) -> Int {
   var played = Season(seed)

@@ -1,5 +1,5 @@
 // Drawings of the objects. Each is centered on the origin, and has a radius of about 10.
-import ./items { Item, Kind, Look }
+import ../rules/items { Item, Kind, Look }
 
 pub view ItemArt(item: Item) {
   <LookArt look={item.look} is_wilted={item.is_wilted()} tilt={item.id * 47 % 70 - 35}/>

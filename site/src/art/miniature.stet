@@ -1,5 +1,5 @@
 // A small picture of a display.
-import ./ground { Display }
+import ../rules/ground { Display }
 import ./item_art { LookArt }
 import ./plan
 

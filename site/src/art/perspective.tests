@@ -1,5 +1,5 @@
-import ./samples { ground_of, item }
-import ./taste { Slope, bulk_for }
+import ../rules/samples { ground_of, item }
+import ../rules/taste { Slope, bulk_for }
 
 test "a stage that follows any bird's slope looks even" {
   slope = each(Slope.late, Slope.even, Slope.early)

@@ -1,6 +1,6 @@
 // The parts of the stage's picture that never change.
+import ../rules/places { Wedge, row_count }
 import ./foliage { Wall, fern, leaves, straw, twigs }
-import ./places { Wedge, row_count }
 import ./plan { Point, height, on_fan, sector, width }
 
 pub view Clearing() {
