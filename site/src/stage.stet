@@ -28,6 +28,7 @@ pub view Stage() {
     on.pointermove={hand.move_to(event.id, point_in_picture(event))}
     on.pointerup={hand.release(event.id)}
     on.pointercancel={hand.let_go()}
+    // allow(a11y): This only catches near misses. Each place is a button with keys of its own.
     on.click={hand.click(plan.place_near(point_in_picture(event)))}
   >
     <g aria-hidden="true"><Clearing/><Chalk/></g>

@@ -9,6 +9,8 @@ pub data Find { place: Place, look: Look }
 
 // A basket has every color in it, so that any guess about a color can be tried on any day.
 pub fn basketful(seed: Int, day: Int) -> List<Find> {
+  claim every find in result { find.place >= basket_start }
+
   var rng = random.stream(seed, day)
   looks = assortment(edit rng, basket_size)
   List.filled_by(basket_size, i => Find { place: basket_start + i, look: looks[i] })

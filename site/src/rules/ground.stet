@@ -56,7 +56,11 @@ pub fn Ground.fresh_look(self, place: Place) -> Look? {
   if item.is_wilted() { none } else { item.look }
 }
 
-pub fn Ground.display(self) -> Display { List.filled_by(stage_size, spot => @fresh_look(spot)) }
+pub fn Ground.display(self) -> Display {
+  claim every spot in 0..stage_size { result[spot] is none or result[spot] == @at(spot)?.look }
+
+  List.filled_by(stage_size, spot => @fresh_look(spot))
+}
 
 pub fn Ground.count_in_basket(self) -> Int {
   @places[basket_start..].count(held => held is not none)

@@ -22,6 +22,14 @@ pub fn Move.applied_to(self, ground: Ground) -> Ground {
     }
   }
 
+  // It disturbs nothing but the place that it leaves and the spot that it fills.
+  claim if @is_possible(ground) {
+    every place: Place {
+      result.at(place)
+        == if place == @from { none } else if @to == place { some(@item) } else { ground.at(place) }
+    }
+  }
+
   var after = ground
   match @to {
     some(spot) => after.swap(@from, spot)
@@ -29,6 +37,10 @@ pub fn Move.applied_to(self, ground: Ground) -> Ground {
   }
 
   after
+}
+
+pub fn Move.turns(self, before: Ground, after: Ground) -> Bool {
+  @is_possible(before) and after == @applied_to(before)
 }
 
 // Returns the move that improves the ground most, or none if no move would improve it. Of moves

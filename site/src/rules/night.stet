@@ -11,9 +11,7 @@ pub const moves_per_night = 3
 pub type Night { pub readonly grounds: List<Ground>, pub readonly moves: List<Move> }
   claim @moves.size <= moves_per_night and @grounds.size == @moves.size + 1
   // Nothing changes in the night except by those moves.
-  claim every i, move in @moves {
-    move.is_possible(@grounds[i]) and @grounds[i + 1] == move.applied_to(@grounds[i])
-  }
+  claim every i, move in @moves { move.turns(@grounds[i], @grounds[i + 1]) }
 
 pub Night is Json
 
@@ -22,6 +20,10 @@ pub fn Night.dusk(self) -> Ground { @grounds[0] }
 pub fn Night.dawn(self) -> Ground { @grounds[@moves.size] }
 
 pub fn Night.rejected(self) -> List<Item> {
+  claim every item: Item {
+    result.has(item) == @moves.any(move => move.to is none and move.item == item)
+  }
+
   @moves.filter(move => move.to is none).map(move => move.item)
 }
 

@@ -3,7 +3,7 @@ import json { Json }
 import random
 import ./apprentices { Apprentice, Youngster }
 import ./forage { Find }
-import ./ground { Ground }
+import ./ground { Display, Ground }
 import ./items { Item, Look }
 import ./night { Night, tidy }
 import ./places { Place, basket_start }
@@ -28,14 +28,19 @@ pub type Season {
   claim every item in @heap { item.id < @next_id and not @ground.holds(item.id) }
   claim @ground.has_ids_below(@next_id)
   // What an apprentice remembers of a visit is what was really on the stage at that dawn.
-  claim every apprentice in @apprentices {
-    every visit in apprentice.visits {
-      2 <= visit.day <= @nights.size + 1
-        and visit.display == @nights[visit.day - 2].dawn().display()
-    }
-  }
+  // allow(slow-guard): A season has three apprentices, and fewer than ten dawns.
+  claim every apprentice in @apprentices { remembers_truly(apprentice, @nights) }
 
 pub Season is Json
+
+fn remembers_truly(apprentice: Apprentice, nights: [Night]) -> Bool {
+  apprentice.visits.all(visit => display_on(visit.day, nights) == visit.display)
+}
+
+// The first night ends at the dawn of day 2.
+fn display_on(day: Int, nights: [Night]) -> Display? {
+  if 2 <= day <= nights.size + 1 { nights[day - 2].dawn().display() } else { none }
+}
 
 pub fn Season.new(seed: Int) -> Season {
   var rng = random.new(seed)
@@ -90,6 +95,13 @@ pub fn Season.end_day(edit self) {
   claim if not old @is_over() {
     @nights == old @nights + [tidy(@taste, old @ground)]
       and @heap == old @heap + tidy(@taste, old @ground).rejected()
+  }
+
+  // The player finds each object on the stage and the leaf just where he left it.
+  claim if not old @is_over() {
+    every place in 0..basket_start {
+      @ground.at(place)?.id == tidy(@taste, old @ground).dawn().at(place)?.id
+    }
   }
 
   if @is_over() { return }
