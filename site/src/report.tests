@@ -65,3 +65,16 @@ test "wilted flowers are counted, and can be replaced" {
   tab.click("Replace 2 wilted")
   expect name_at(tab, 2) == "small white flower" and tab.count(css(".piece .wilted")) == 0
 }
+
+test "a track runs from where the object was to where it is now" {
+  tab = open_with([(7, item(:large, :blue, :shell))])
+  sleep_on_it(tab)
+  expect tab.count(css(".ghost-item .tint-blue")) == 1
+  expect distance(tab, css(".ghost-item"), place(7)) < 15.0
+  expect distance(tab, css(".trail .arrow"), place(24)) < 60.0
+}
+
+fn distance(tab: BrowserTab, one: Str, other: Str) -> F64 {
+  (a, b) = (tab.bounding_box(one), tab.bounding_box(other))
+  (a.x + a.width / 2.0 - b.x - b.width / 2.0).hypot(a.y + a.height / 2.0 - b.y - b.height / 2.0)
+}

@@ -16,6 +16,7 @@ import ./wording
 import ./young_males { Onlookers }
 
 pub view Stage() {
+  // allow(a11y): The click here is for near misses. Each place is a button with its own keys.
   <svg
     class="scene stage"
     class.open={game.can_arrange}
@@ -28,7 +29,6 @@ pub view Stage() {
     on.pointermove={hand.move_to(event.id, point_in_picture(event))}
     on.pointerup={hand.release(event.id)}
     on.pointercancel={hand.let_go()}
-    // allow(a11y): This only catches near misses. Each place is a button with keys of its own.
     on.click={hand.click(plan.place_near(point_in_picture(event)))}
   >
     <g aria-hidden="true"><Clearing/><Chalk/></g>

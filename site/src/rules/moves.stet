@@ -89,6 +89,8 @@ proof fn keeps_what_he_likes(taste: Taste, ground: Ground, move: Move) {
   claim taste.score(move.applied_to(ground)) <= taste.score(ground)
 
   after = move.applied_to(ground)
+
+  // No place scores more without the object than it did with it, so neither does the whole.
   sum_le(
     range_list(0, basket_start),
     place => taste.points_at(after, place),
