@@ -40,3 +40,9 @@ pub fn sleep_on_it(tab: BrowserTab) {
   tab.click("Let night fall")
   tab.click("Skip to dawn")
 }
+
+// Returns how many pixels apart the middles of two elements are.
+pub fn distance(tab: BrowserTab, one: Str, other: Str) -> F64 {
+  (a, b) = (tab.bounding_box(one), tab.bounding_box(other))
+  (a.x + a.width / 2.0 - b.x - b.width / 2.0).hypot(a.y + a.height / 2.0 - b.y - b.height / 2.0)
+}

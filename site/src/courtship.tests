@@ -18,4 +18,5 @@ test "her stay is judged after his corrections, and is charted by day" with test
   expect tab.texts(css(".courtship h2")) == ["She stayed 1 min 7 s"]
   expect tab.attribute(css(".courtship li:has(.bar)"), "aria-label") == "Day 2: 1 min 7 s"
   expect (tab.attribute(css(".bar"), "style") else "").contains("16%")
+  expect (tab.attribute(css(".courtship ol"), "style") else "").contains("75%")
 }

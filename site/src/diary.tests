@@ -12,6 +12,7 @@ test "the diary has the latest night first, and the heap keeps everything" with 
   tab.click("Diary")
   expect tab.texts(css(".heap li")) == ["large green bottle cap", "wilted small blue flower"]
   expect tab.texts(css(".entry h3")) == ["Night 4", "Night 3", "Night 2", "Night 1"]
+  expect tab.count(css(".entry [data-spot]")) == 3
   expect tab.texts(css(".entry li")) == [
     "He threw the wilted small blue flower on his heap.",
     "He threw the large green bottle cap on his heap.",

@@ -1,5 +1,5 @@
 import test_tabs { BrowserTab, css }
-import ./browsing { open_with, sleep_on_it }
+import ./browsing { distance, open_with, place, sleep_on_it }
 import ./rules/samples { item }
 
 with test_tabs
@@ -37,6 +37,7 @@ test "a guess is chalked on the stage, replaces those it contradicts, and can be
   expect tab.count(css(".chalk-wedge")) == 1 and tab.count(css(".chalk-wedge.tint-blue")) == 1
   expect tab.count(css(".chalk-heap.tint-red")) == 1
   expect tab.count(css(".chalk-ring")) == 8 and tab.count(css(".chalk-ring[r='32']")) == 8
+  expect distance(tab, css(".chalk-wedge"), place(20)) < 80.0
   tab.click("blue goes right")
   expect tab.count(css(".chalk-wedge")) == 0
 }

@@ -1,5 +1,6 @@
 import test_tabs { BrowserTab, css, wait }
-import ./browsing { carry, name_at, open_with, place, sleep_on_it }
+import ./art/plan
+import ./browsing { carry, distance, name_at, open_with, place, sleep_on_it }
 import ./rules/samples { item }
 
 with test_tabs
@@ -74,7 +75,22 @@ test "a track runs from where the object was to where it is now" {
   expect distance(tab, css(".trail .arrow"), place(24)) < 60.0
 }
 
-fn distance(tab: BrowserTab, one: Str, other: Str) -> F64 {
-  (a, b) = (tab.bounding_box(one), tab.bounding_box(other))
-  (a.x + a.width / 2.0 - b.x - b.width / 2.0).hypot(a.y + a.height / 2.0 - b.y - b.height / 2.0)
+test "a track to the heap points at the object that he threw there" {
+  tab = open_with([(7, item(:small, :green, :shell))])
+  sleep_on_it(tab)
+  expect tab.texts(css(".report h2")) == ["He has one small note"]
+
+  // The arrow stops 8 short of the shell, whose radius is 15.
+  transform = tab.attribute(css(".trail .arrow"), "transform") else panic("there's no arrow")
+  numbers =
+    transform.replace("(", " ").replace(")", " ").words().list().filter_map(it => it.to_float())
+  tip = plan.Point { x: numbers[0], y: numbers[1] }
+  expect tip.distance_to(plan.on_heap(0)).round() == 23.0
+}
+
+test "placing a gift isn't reported as a disagreement" {
+  tab = open_with([(32, item(:small, :blue, :shell))])
+  sleep_on_it(tab)
+  expect tab.texts(css(".report h2")) == ["He accepts your gift"]
+  expect tab.is_visible("He found nothing else that one move would improve.")
 }

@@ -33,3 +33,9 @@ test "every bird gives four colors a wedge each, and has no use for the fifth" (
   drawn = draw_taste(edit rng)
   expect Color.all.count(color => drawn.colors.has(color)) == 4
 }
+
+test "a wilted object is no part of a display, and makes no pair" {
+  wilted = item(:small, :blue, :berry, nights_out: 4)
+  expect ground_of([(1, wilted)]).display()[1] is none
+  expect score_of([(0, item(:small, :blue, :cap)), (1, wilted)]) == 10 - 12
+}

@@ -1,5 +1,7 @@
-import ./places { basket_start, stage_size, place_count }
-import ./samples { arrange_well }
+import ./places { Place, basket_start, stage_size, place_count }
+import ./samples { arrange_well, item, sample_taste, season_of }
+import ./items { Item }
+import ./taste
 
 fn final_stay(seed: Int, play: fn(edit Season)) -> Int {
   var played = Season(seed)
@@ -29,4 +31,27 @@ test "she isn't won by doing nothing, or by just filling the stage" {
   seed = each(0..8)
   expect final_stay(seed, _ => {}) < seconds_to_win
   expect final_stay(seed, it => arrange_blindly(edit it)) < seconds_to_win
+}
+
+// Three full rows and the two back spots at the far left earn 260, and their 31 pairs 31 more.
+fn ending_with(feathers: Int) -> Season {
+  layout: List<(Place, Item)> = List.filled_by(26, spot => {
+    bulk = taste.bulk_for(sample_taste.slope, places.row_of(spot))
+    color = sample_taste.color_for(places.wedge_of(spot))
+    (spot, item(bulk, color, if spot < feathers { :feather } else { :shell }))
+  })
+
+  var played = season_of(layout)
+  while not played.is_over() {
+    expect not is_won(played)
+    played.end_day()
+  }
+
+  played
+}
+
+test "exactly five minutes wins her, but only at the last dawn" {
+  won = ending_with(3)
+  expect seconds_stayed(won, won.nights[8]) == 300 and is_won(won)
+  expect not is_won(ending_with(2))
 }
