@@ -33,7 +33,7 @@ These are proved, for every taste and every arrangement, by the claims in site/s
 - **What he rejects stays on his heap.** It's added that night, nothing is taken off, and nothing on the heap is ever back on the stage, on the leaf or in the basket. He never throws out a fresh object of a color that he likes.
 - **Apprentices copy only displays that they've visited.** Each object on a practice stage is like one that its owner saw in that spot on a visit, and what he remembers of a visit was really there at that dawn.
 
-The rest is only tested: that the score is the one described above, that he picks the best of his moves, when things wilt, that the apprentices do get on with their copying, and how long she stays. So is the balance, on eight seasons, in which a player who knows his taste wins and one who just fills the stage loses. Page tests cover the controls, saving, two tabs at once, and the figures, lists and drawings. Nothing about what's drawn is proved, and the animation has only been checked from still pictures.
+The rest is only tested: that the score and his dislikes are as described above, that he picks the best of his moves, when things wilt, that the apprentices do get on with their copying, and how long she stays. So is the balance, on eight seasons, in which a player who knows his taste wins and one who just fills the stage loses. Page tests cover the controls, saving, two tabs at once, and the figures, lists and drawings. Nothing about what's drawn is proved, and the animation has only been checked from still pictures.
 
 ## The code
 
