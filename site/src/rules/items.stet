@@ -28,3 +28,10 @@ pub fn Item.name(self) -> Text {
 
 // Returns the item as it is after one more night in the open.
 pub fn Item.aged(self) -> Item { Item { ..self, nights_out: @nights_out + 1 } }
+
+// No object is listed twice.
+pub fn are_distinct(items: [Item]) -> Bool {
+  every later in 0..items.size {
+    every earlier in 0..later { items[earlier].id != items[later].id }
+  }
+}

@@ -1,7 +1,7 @@
 // One night's work.
 import json { Json }
 import ./ground { Ground }
-import ./items { Item }
+import ./items { Item, are_distinct }
 import ./moves { Move, best_move, is_content }
 import ./taste { Taste }
 
@@ -45,6 +45,7 @@ pub fn tidy(taste: Taste, dusk: Ground) -> Night {
   }
 
   claim every move in result.moves { dusk.holds(move.item.id) }
+  claim are_distinct(result.rejected())
 
   var grounds: List<Ground> = [dusk], made = List<Move>()
   while made.size < moves_per_night {

@@ -4,7 +4,7 @@ import random
 import ./apprentices { Apprentice, Youngster }
 import ./forage { Find }
 import ./ground { Display, Ground }
-import ./items { Item, Look }
+import ./items { Item, Look, are_distinct }
 import ./night { Night, tidy }
 import ./places { Place, basket_start }
 import ./taste { Taste, draw_taste }
@@ -24,12 +24,18 @@ pub type Season {
   claim @nights.size < last_day
   // Every move that he has ever made was an improvement, by one and the same taste.
   claim every night in @nights { night.only_improves(@taste) }
+  // The heap holds all that he has rejected, in order, and nothing else.
+  claim @heap == @nights.flat_map(night => night.rejected())
+  // allow(slow-guard): Nine nights put at most 27 objects on the heap.
+  claim are_distinct(@heap)
   // Nothing on the heap is also on the stage, on the leaf or in the basket.
   claim every item in @heap { item.id < @next_id and not @ground.holds(item.id) }
   claim @ground.has_ids_below(@next_id)
   // What an apprentice remembers of a visit is what was really on the stage at that dawn.
   // allow(slow-guard): A season has three apprentices, and fewer than ten dawns.
   claim every apprentice in @apprentices { remembers_truly(apprentice, @nights) }
+  // No change, even one that's added later, alters his taste or takes anything off the heap.
+  claim every method { @taste == old @taste and @heap.starts_with(old @heap) }
 
 pub Season is Json
 

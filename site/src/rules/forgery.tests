@@ -1,0 +1,68 @@
+// A save can be edited by hand. One that breaks a rule of the season mustn't load.
+import json { Json }
+import ./apprentices { Visit, Youngster }
+import ./ground { Display }
+import ./items { Item }
+import ./moves { Move }
+import ./samples { item, season_of }
+import ./season { Season }
+import ./taste { Taste }
+
+// These are saved just as the real types are, but have none of their rules.
+data RawGround { places: List<Item?> }
+data RawNight { grounds: List<RawGround>, moves: List<Move> }
+data RawApprentice { who: Youngster, visits: List<Visit>, practice: Display }
+
+data RawSeason {
+  seed: Int,
+  taste: Taste,
+  ground: RawGround,
+  nights: List<RawNight>,
+  heap: List<Item>,
+  apprentices: List<RawApprentice>,
+  next_id: Int,
+}
+
+RawSeason is Json
+
+// It's day 3. He threw out both green objects on the first night, and Pip and Tuck have visited.
+fn honest_save() -> RawSeason {
+  var played = season_of([
+    (0, item(:small, :blue, :shell)),
+    (9, item(:small, :green, :cap)),
+    (20, item(:large, :green, :shell)),
+  ])
+  for _ in 0..2 { played.end_day() }
+
+  json.try_decode<RawSeason>(json.encode(played)) else panic("a season is saved another way now")
+}
+
+fn loads_after(forge: fn(edit RawSeason)) -> Bool {
+  var save = honest_save()
+  forge(edit save)
+  json.try_decode<Season>(json.encode(save)) is not none
+}
+
+test "a save that's left alone loads" {
+  expect honest_save().heap.size == 2
+  expect loads_after(_ => {})
+}
+
+test "a save is refused unless its heap is just what he rejected, in order" {
+  expect not loads_after(it => it.heap.clear())
+  expect not loads_after(it => it.heap.truncate(1))
+  expect not loads_after(it => it.heap.reverse())
+  expect not loads_after(it => it.heap[0].look.color = :red)
+  expect not loads_after(it => it.heap.push(Item { ..it.heap[0], id: -1 }))
+}
+
+test "a save is refused if something from the heap is back on the ground" {
+  expect not loads_after(it => it.ground.places[5] = it.heap[0])
+}
+
+test "a save is refused if he throws out the same object on two nights" {
+  expect not loads_after(it => {
+    it.nights[1] = copy it.nights[0]
+    it.heap = it.heap + it.heap
+  })
+}
