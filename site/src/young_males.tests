@@ -44,6 +44,30 @@ test "two young males who came on different days copy different displays" {
   expect tab.count(css(".tuck figure:nth-of-type(2) [data-spot='24']")) == 1
 }
 
+test "each young male comes on his own days" {
+  tab = open_with([])
+  var company = List<Text>()
+  for _ in 2..=9 {
+    sleep_on_it(tab)
+    company.push(tab.texts(css(".report .aside")).filter(it => it.contains("study")).join(""))
+  }
+
+  expect company == [
+    "Pip has come to study the stage.",
+    "Tuck has come to study the stage.",
+    "Pip has come to study the stage.",
+    "",
+    "Pip has come to study the stage.",
+    "Tuck has come to study the stage.",
+    "Pip and Wisp have come to study the stage.",
+    "",
+  ]
+  sleep_on_it(tab)
+  tab.click("Young males")
+  expect tab.texts(css("figure:nth-of-type(1) figcaption"))
+    == ["What he saw on day 10", "What he saw on day 7", "What he saw on day 8"]
+}
+
 test "what he hasn't yet cleared away is put down to an earlier visit" {
   shell = Look { kind: :shell, color: :blue, bulk: :small }
   back_row: Display = List.filled_by(32, spot => if spot >= 30 { some(shell) } else { none })

@@ -31,11 +31,24 @@ pub fn Apprentice.new(who: Youngster) -> Apprentice {
   Apprentice { who, visits: [], practice: List.filled(stage_size, none) }
 }
 
+pub fn Apprentice.has_kept_his_days(self, today: Int) -> Bool {
+  @visits.map(visit => visit.day) == @who.visiting_days.filter(day => day <= today)
+}
+
 // Returns him as he is after another morning. He only sees the display if it's a day that he
 // visits.
 pub fn Apprentice.after_morning(self, day: Int, display: Display) -> Apprentice {
   claim result.visits
     == @visits + if @who.visiting_days.has(day) { [Visit { day, display }] } else { [] }
+
+  claim result.who == @who
+  claim if day > 0 and @has_kept_his_days(day - 1) { result.has_kept_his_days(day) }
+
+  // He works toward the latest display that he saw, and gets as far as his pace allows.
+  claim if result.visits.last() is some(latest) {
+    differences(result.practice, latest.display)
+      == max(differences(@practice, latest.display) - @who.pace, 0)
+  }
 
   var next = self
   if @who.visiting_days.has(day) { next.visits.push(Visit { day, display }) }
@@ -43,13 +56,27 @@ pub fn Apprentice.after_morning(self, day: Int, display: Display) -> Apprentice 
   next
 }
 
+spec fn differences(one: Display, other: Display) -> Int {
+  range_list(0, stage_size).count(spot => one[spot] != other[spot])
+}
+
 // He works from the memory of his latest visit, from the avenue outward.
 fn Apprentice.rehearse(edit self) {
-  claim @visits == old @visits
+  claim @who == old @who and @visits == old @visits
+  claim if @visits.last() is some(latest) {
+    differences(@practice, latest.display)
+      == max(differences(old @practice, latest.display) - @who.pace, 0)
+  }
 
   memory = @visits.last() else return
   var changes = 0
   for spot in 0..stage_size {
+    invariant changes <= @who.pace
+    invariant differences(@practice, memory.display) + changes
+      == differences(old @practice, memory.display)
+    invariant changes == @who.pace
+      or every done in 0..spot { @practice[done] == memory.display[done] }
+
     if changes < @who.pace and @practice[spot] != memory.display[spot] {
       @practice[spot] = memory.display[spot]
       changes += 1

@@ -24,3 +24,9 @@ test "after another visit he clears away what has gone out of style" {
   expect first.copied_from(shells(:red, [1, 5])) == 0
   expect first.after_morning(4, shells(:red, [1, 5])).practice == shells(:red, [1, 5])
 }
+
+test "in a day Pip puts four spots right, Tuck six and Wisp seven" {
+  (who, day, pace) = each((Youngster.pip, 2, 4), (Youngster.tuck, 3, 6), (Youngster.wisp, 8, 7))
+  full = shells(:blue, List.filled_by(stage_size, spot => spot))
+  expect Apprentice(who).after_morning(day, full).copied_from(full) == pace
+}

@@ -66,3 +66,24 @@ test "a save is refused if he throws out the same object on two nights" {
     it.heap = it.heap + it.heap
   })
 }
+
+test "a save is refused unless it has one of each young male" {
+  expect not loads_after(it => it.apprentices[1].who = :wisp)
+  expect not loads_after(it => it.apprentices[2] = copy it.apprentices[1])
+  expect not loads_after(it => it.apprentices.truncate(2))
+}
+
+test "a save is refused unless each young male has come on just his own days" {
+  expect not loads_after(it => it.apprentices[2].visits = copy it.apprentices[1].visits)
+  expect not loads_after(it => it.apprentices[0].visits[0].day = 3)
+  expect not loads_after(it => it.apprentices[0].visits += copy it.apprentices[0].visits)
+  expect not loads_after(it => {
+    it.apprentices[1].visits.clear()
+    it.apprentices[1].practice.fill(none)
+  })
+}
+
+test "a save is refused if a young male has copied or remembers what he never saw" {
+  expect not loads_after(it => it.apprentices[2].practice = copy it.apprentices[1].practice)
+  expect not loads_after(it => it.apprentices[0].visits[0].display[31] = it.heap[0].look)
+}

@@ -31,6 +31,10 @@ pub type Season {
   // Nothing on the heap is also on the stage, on the leaf or in the basket.
   claim every item in @heap { item.id < @next_id and not @ground.holds(item.id) }
   claim @ground.has_ids_below(@next_id)
+  // There's one of each young male, who has come on each of his days so far and on no other.
+  claim @apprentices.map(apprentice => apprentice.who) == Youngster.all
+  // allow(slow-guard): A season has three apprentices, and fewer than ten dawns.
+  claim every apprentice in @apprentices { apprentice.has_kept_his_days(@nights.size + 1) }
   // What an apprentice remembers of a visit is what was really on the stage at that dawn.
   // allow(slow-guard): A season has three apprentices, and fewer than ten dawns.
   claim every apprentice in @apprentices { remembers_truly(apprentice, @nights) }
