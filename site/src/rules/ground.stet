@@ -57,7 +57,9 @@ pub fn Ground.fresh_look(self, place: Place) -> Look? {
 }
 
 pub fn Ground.display(self) -> Display {
-  claim every spot in 0..stage_size { result[spot] is none or result[spot] == @at(spot)?.look }
+  claim every spot in 0..stage_size {
+    result[spot] == if @at(spot) is some(item) and not item.is_wilted() { some(item.look) } else { none }
+  }
 
   List.filled_by(stage_size, spot => @fresh_look(spot))
 }

@@ -19,6 +19,13 @@ pub data Item { key id: Int, look: Look, nights_out: Int = 0 }
 pub fn Look.name(self) -> Text { "{@bulk.name} {@color.name} {@kind.noun}" }
 
 pub fn Item.is_wilted(self) -> Bool {
+  // Flowers last three nights and berries four, and nothing else ever wilts.
+  claim result == match @look.kind {
+    :flower => @nights_out >= 3
+    :berry => @nights_out >= 4
+    else => false
+  }
+
   @look.kind.nights_fresh is some(limit) and @nights_out >= limit
 }
 

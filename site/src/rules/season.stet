@@ -40,6 +40,10 @@ pub type Season {
   claim every apprentice in @apprentices { remembers_truly(apprentice, @nights) }
   // No change, even one that's added later, alters his taste or takes anything off the heap.
   claim every method { @taste == old @taste and @heap.starts_with(old @heap) }
+  // Once she has made up her mind, nothing changes at all.
+  claim every pub method {
+    if old @is_over() { identical(self, old self) }
+  }
 
 pub Season is Json
 
@@ -86,6 +90,13 @@ pub fn Season.onlookers(self) -> List<Youngster> {
 // Moves an object, or trades it with the one that's already there.
 pub fn Season.rearrange(edit self, from: Place, to: Place) {
   claim identical(self, Season { ..old self, ground: @ground })
+  claim if not @is_over() {
+    @ground.at(to) == (old @ground).at(from) and @ground.at(from) == (old @ground).at(to)
+  }
+
+  claim every other: Place {
+    other == from or other == to or @ground.at(other) == (old @ground).at(other)
+  }
 
   if not @is_over() { @ground.swap(from, to) }
 }
@@ -93,6 +104,15 @@ pub fn Season.rearrange(edit self, from: Place, to: Place) {
 // Exchanges a wilted object for a fresh one just like it.
 pub fn Season.freshen(edit self, place: Place) {
   claim identical(self, Season { ..old self, ground: @ground, next_id: @next_id })
+  claim if (old @ground).at(place) is some(was) and was.is_wilted() and not @is_over() {
+    @ground.at(place) == Item { id: old @next_id, look: was.look, nights_out: 0 }
+  } else {
+    identical(self, old self)
+  }
+
+  claim every other: Place {
+    other == place or @ground.at(other) == (old @ground).at(other)
+  }
 
   item = @ground.at(place) else return
   if item.is_wilted() and not @is_over() { @bring(place, item.look) }
@@ -100,8 +120,6 @@ pub fn Season.freshen(edit self, place: Place) {
 
 // Lets a night pass, and begins the next day.
 pub fn Season.end_day(edit self) {
-  claim @taste == old @taste
-  claim if old @is_over() { identical(self, old self) }
   claim if not old @is_over() {
     @nights == old @nights + [tidy(@taste, old @ground)]
       and @heap == old @heap + tidy(@taste, old @ground).rejected()

@@ -23,11 +23,41 @@ test "a flower wilts after three nights, and can be replaced before he throws it
   expect season.heap.map(it => it.name()) == ["wilted small white flower"]
 }
 
+test "a berry is still fresh after three nights, and is replaced by a berry that lasts as long" {
+  var season = season_of([(8, item(:medium, :blue, :berry))])
+  for _ in 0..2 {
+    for _ in 0..4 {
+      expect season.ground.at(8)?.name() == "medium blue berry"
+      season.freshen(8)
+      season.end_day()
+    }
+
+    expect season.ground.at(8)?.name() == "wilted medium blue berry"
+    season.freshen(8)
+  }
+
+  expect season.heap.is_empty()
+}
+
 test "nothing changes once the season is over" {
-  var season = season_of([(0, item(:small, :blue, :shell))])
-  for _ in 1..last_day { season.end_day() }
+  // All four berries have wilted again by the last night, when he has time to throw out only three.
+  var season = season_of([
+    (0, item(:small, :blue, :berry)),
+    (2, item(:small, :white, :berry)),
+    (4, item(:small, :red, :berry)),
+    (6, item(:small, :yellow, :berry)),
+  ])
+  for day in 1..last_day {
+    if day == 5 {
+      for place in places.all() { season.freshen(place) }
+    }
+
+    season.end_day()
+  }
 
   ended = copy season
+  expect ended.ground.count_wilted() == 1
+  for place in places.all() { season.freshen(place) }
   season.rearrange(0, 1)
   season.end_day()
   expect season.is_over() and season == ended
