@@ -38,8 +38,10 @@ test "a well kept stage wins her, and the notebook is marked against his real ta
 test "a bare stage loses her, can't be changed afterward, and leads on to another bird" {
   tab = open_season(last_evening(_ => {}))
   tab.click("red goes left")
+  expect tab.count(css(".piece")) == 1 + 6
   sleep_on_it(tab)
   expect tab.is_visible("She flies on") and tab.count(css(".bride")) == 0
+  expect tab.count(css(".piece")) == 1 and name_at(tab, 34) == "empty"
   carry(tab, 0, 1)
   expect name_at(tab, 0) == "small blue shell" and not tab.is_visible("Let night fall")
   tab.click("Help another bird")

@@ -9,7 +9,8 @@ pub data Find { place: Place, look: Look }
 
 // A basket has every color in it, so that any guess about a color can be tried on any day.
 pub fn basketful(seed: Int, day: Int) -> List<Find> {
-  claim every find in result { find.place >= basket_start }
+  claim result.size == basket_size
+  claim every slot, find in result { find.place == basket_start + slot }
 
   var rng = random.stream(seed, day)
   looks = assortment(edit rng, basket_size)

@@ -45,6 +45,14 @@ pub fn Ground.swap(edit self, a: Place, b: Place) {
   @places.swap(a, b)
 }
 
+pub fn Ground.empty_basket(edit self) {
+  claim every place: Place {
+    @at(place) == if place < basket_start { (old self).at(place) } else { none }
+  }
+
+  for place in basket_start..place_count { @places[place] = none }
+}
+
 pub fn Ground.aged(self) -> Ground {
   claim every place: Place { result.at(place) == @at(place).map(item => item.aged()) }
 
@@ -58,7 +66,8 @@ pub fn Ground.fresh_look(self, place: Place) -> Look? {
 
 pub fn Ground.display(self) -> Display {
   claim every spot in 0..stage_size {
-    result[spot] == if @at(spot) is some(item) and not item.is_wilted() { some(item.look) } else { none }
+    result[spot]
+      == if @at(spot) is some(item) and not item.is_wilted() { some(item.look) } else { none }
   }
 
   List.filled_by(stage_size, spot => @fresh_look(spot))

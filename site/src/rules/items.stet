@@ -34,7 +34,11 @@ pub fn Item.name(self) -> Text {
 }
 
 // Returns the item as it is after one more night in the open.
-pub fn Item.aged(self) -> Item { Item { ..self, nights_out: @nights_out + 1 } }
+pub fn Item.aged(self) -> Item {
+  claim result.id == @id and result.look == @look and result.nights_out == @nights_out + 1
+
+  Item { ..self, nights_out: @nights_out + 1 }
+}
 
 // No object is listed twice.
 pub fn are_distinct(items: [Item]) -> Bool {

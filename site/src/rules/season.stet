@@ -6,7 +6,7 @@ import ./forage { Find }
 import ./ground { Display, Ground }
 import ./items { Item, Look, are_distinct }
 import ./night { Night, tidy }
-import ./places { Place, basket_start }
+import ./places { Place, basket_size, basket_start }
 import ./taste { Taste, draw_taste }
 
 // The female makes up her mind at dawn on this day.
@@ -40,6 +40,8 @@ pub type Season {
   claim every apprentice in @apprentices { remembers_truly(apprentice, @nights) }
   // No change, even one that's added later, alters his taste or takes anything off the heap.
   claim every method { @taste == old @taste and @heap.starts_with(old @heap) }
+  // Nor does one alter the seed or rewrite the diary.
+  claim every method { @seed == old @seed and @nights.starts_with(old @nights) }
   // Once she has made up her mind, nothing changes at all.
   claim every pub method {
     if old @is_over() { identical(self, old self) }
@@ -125,20 +127,48 @@ pub fn Season.end_day(edit self) {
       and @heap == old @heap + tidy(@taste, old @ground).rejected()
   }
 
-  // The player finds each object on the stage and the leaf just where he left it.
+  // The player finds the stage and the leaf just as he left them, with each object a night older.
+  // The last dawn is left just as she saw it.
+  spec dawn = tidy(old @taste, old @ground).dawn()
   claim if not old @is_over() {
     every place in 0..basket_start {
-      @ground.at(place)?.id == tidy(@taste, old @ground).dawn().at(place)?.id
+      @ground.at(place)
+        == if @is_over() { dawn.at(place) } else { dawn.at(place).map(item => item.aged()) }
+    }
+  }
+
+  // What was left in the basket is gone. It has the new day's finds, or on the last day nothing.
+  claim if not old @is_over() {
+    every slot in 0..basket_size {
+      @ground.at(basket_start + slot)
+        == if @is_over() {
+          none
+        } else {
+          some(Item { id: old @next_id + slot, look: forage.basketful(@seed, @day())[slot].look })
+        }
     }
   }
 
   if @is_over() { return }
   @pass_night()
+  if @is_over() {
+    @ground.empty_basket()
+  } else {
+    @ground = @ground.aged()
+    @fill_basket(forage.basketful(@seed, @day()))
+  }
+}
 
-  // The last dawn is left just as she saw it.
-  if @is_over() { return }
-  @ground = @ground.aged()
-  for find in forage.basketful(@seed, @day()) { @bring(find.place, find.look) }
+fn Season.fill_basket(edit self, finds: [Find]) {
+  proved require finds.size == basket_size
+  proved require every slot, find in finds { find.place == basket_start + slot }
+  claim identical(self, Season { ..old self, ground: @ground, next_id: @next_id })
+  claim every place in 0..basket_start { @ground.at(place) == (old @ground).at(place) }
+  claim every slot, find in finds {
+    @ground.at(basket_start + slot) == Item { id: old @next_id + slot, look: find.look }
+  }
+
+  for find in finds { @bring(find.place, find.look) }
 }
 
 fn Season.pass_night(edit self) {

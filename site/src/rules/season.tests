@@ -78,3 +78,34 @@ test "the heap is all that he has rejected, whatever the player does" (
 
   expect season.heap == season.nights.flat_map(night => night.rejected())
 }
+
+fn basket_of(season: Season) -> List<Item> {
+  season.ground.places[basket_start..].filter_map(held => held)
+}
+
+test "each morning has six new finds in every color, and the last has none" (seed: Int) {
+  var season = Season(seed), earlier = List<Item>()
+  while not season.is_over() {
+    finds = basket_of(season)
+    expect finds.size == 6
+    expect items.Color.all.all(color => finds.any(find => find.look.color == color))
+    expect finds.all(find => find.nights_out == 0 and not earlier.any(it => it.id == find.id))
+    earlier.append(finds)
+    season.end_day()
+  }
+
+  expect basket_of(season) == []
+}
+
+test "the finds differ from day to day, and from season to season" {
+  var baskets = Set<List<Look>>()
+  for seed in 0..3 {
+    var season = Season(seed)
+    while not season.is_over() {
+      baskets.add(basket_of(season).map(find => find.look))
+      season.end_day()
+    }
+  }
+
+  expect baskets.size == 3 * 9
+}
