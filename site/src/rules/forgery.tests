@@ -2,20 +2,21 @@
 import json { Json }
 import ./apprentices { Visit, Youngster }
 import ./ground { Display }
-import ./items { Item }
+import ./items { Color, Item, Kind }
 import ./moves { Move }
 import ./samples { item, season_of }
 import ./season { Season }
-import ./taste { Taste }
+import ./taste { Slope }
 
 // These are saved just as the real types are, but have none of their rules.
+data RawTaste { colors: [Color; 4], slope: Slope, treasure: Kind }
 data RawGround { places: List<Item?> }
 data RawNight { grounds: List<RawGround>, moves: List<Move> }
 data RawApprentice { who: Youngster, visits: List<Visit>, practice: Display }
 
 data RawSeason {
   seed: Int,
-  taste: Taste,
+  taste: RawTaste,
   ground: RawGround,
   nights: List<RawNight>,
   heap: List<Item>,
@@ -86,4 +87,8 @@ test "a save is refused unless each young male has come on just his own days" {
 test "a save is refused if a young male has copied or remembers what he never saw" {
   expect not loads_after(it => it.apprentices[2].practice = copy it.apprentices[1].practice)
   expect not loads_after(it => it.apprentices[0].visits[0].display[31] = it.heap[0].look)
+}
+
+test "a save is refused if two wedges have one color" {
+  expect not loads_after(it => it.taste.colors[3] = :red)
 }

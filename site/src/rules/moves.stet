@@ -51,6 +51,14 @@ pub fn best_move(taste: Taste, ground: Ground) -> Move? {
   }
 
   claim if result is some(move) and move.to is none { taste.dislikes(move.item) }
+  claim if result is some(move) {
+    every other: Move {
+      if other.is_possible(ground) {
+        taste.score(other.applied_to(ground)) <= taste.score(move.applied_to(ground))
+      }
+    }
+  }
+
   claim if result is none { is_content(taste, ground) }
 
   best = try possible_moves(ground).max_by(move => taste.score(move.applied_to(ground)))

@@ -22,6 +22,7 @@ pub type Season {
   next_id: Int,
 }
   claim @nights.size < last_day
+  claim @taste.has_four_colors()
   // Every move that he has ever made was an improvement, by one and the same taste.
   claim every night in @nights { night.only_improves(@taste) }
   // The heap holds all that he has rejected, in order, and nothing else.
@@ -65,6 +66,8 @@ pub fn Season.new(seed: Int) -> Season {
 }
 
 pub fn Season.starting_with(seed: Int, taste: Taste, finds: [Find]) -> Season {
+  proved require taste.has_four_colors()
+
   var season = Season {
     seed,
     taste,

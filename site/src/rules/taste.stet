@@ -31,7 +31,15 @@ claim every slope: Slope {
 // `colors` has the color of each wedge, from left to right. He can't stand the one that's left out.
 pub data Taste { colors: [Color; 4], slope: Slope, treasure: Kind }
 
+pub fn Taste.has_four_colors(self) -> Bool {
+  every later in 0..4 {
+    every earlier in 0..later { @colors[earlier] != @colors[later] }
+  }
+}
+
 pub fn draw_taste(edit rng: Rng) -> Taste {
+  claim result.has_four_colors()
+
   colors = rng.sample(Color.all, 4)
   Taste {
     colors: [colors[0], colors[1], colors[2], colors[3]],
@@ -93,4 +101,38 @@ fn pairs_from(ground: Ground, spot: Spot, color: Color) -> Int {
   if has_right and ground.fresh_look(spot + 1)?.color == color { pairs += 1 }
   if has_behind and ground.fresh_look(spot + column_count)?.color == color { pairs += 1 }
   pairs
+}
+
+// The rest of this file is the scoring as README.md gives it. It has its own figures, and calls
+// none of the helpers above, so that a slip in one of them can't change both.
+pub proof fn judges_as_described(taste: Taste, ground: Ground, item: Item) {
+  claim taste.dislikes(item) == is_eyesore(taste, item)
+  claim taste.score(ground)
+    == range_list(0, 34).sum(place => described_points(taste, ground, place))
+
+  prove every place in 0..34 {
+    taste.points_at(ground, place) == described_points(taste, ground, place)
+  }
+}
+
+spec fn is_eyesore(taste: Taste, item: Item) -> Bool {
+  item.is_wilted() or every color in taste.colors { color != item.look.color }
+}
+
+// The stage is four rows of eight spots, and the two places after those are the gift leaf.
+spec fn described_points(taste: Taste, ground: Ground, place: Place) -> Int {
+  item = ground.at(place) else return 0
+  if is_eyesore(taste, item) { return -12 }
+  if place >= 32 { return 0 }
+  (row, column) = (place / 8, place % 8)
+  1
+    + 5 * Int(item.look.color == taste.colors[column / 2])
+    + 4 * Int(item.look.bulk == bulk_for(taste.slope, row))
+    + 3 * Int(item.look.kind == taste.treasure)
+    + Int(column < 7 and is_partner(item, ground.at(place + 1)))
+    + Int(row < 3 and is_partner(item, ground.at(place + 8)))
+}
+
+spec fn is_partner(item: Item, neighbor: Item?) -> Bool {
+  neighbor is some(other) and not other.is_wilted() and other.look.color == item.look.color
 }

@@ -39,3 +39,20 @@ test "a wilted object is no part of a display, and makes no pair" {
   expect ground_of([(1, wilted)]).display()[1] is none
   expect score_of([(0, item(:small, :blue, :cap)), (1, wilted)]) == 10 - 12
 }
+
+test "every slope runs from small to large, and each is different" {
+  sizes = Slope.all.map(slope => List.filled_by(4, row => bulk_for(slope, row).name).join(" "))
+  expect sizes
+    == ["small small medium large", "small medium medium large", "small medium large large"]
+}
+
+test "birds differ in their colors, their slope and their treasure" {
+  tastes = List.filled_by(100, seed => {
+    var rng = random.new(seed)
+    draw_taste(edit rng)
+  })
+
+  expect Color.all.all(color => tastes.any(it => not it.colors.has(color)))
+  expect Slope.all.all(slope => tastes.any(it => it.slope == slope))
+  expect Kind.all.all(kind => tastes.any(it => it.treasure == kind))
+}
