@@ -17,6 +17,13 @@ fn new_seed() -> Int { Random.below(1_000_000_000) }
 var first_seed = new_seed()
 live saved = storage.slot("bowerbird", Save { season: Season(@first_seed) })
 
+// Until it's saved, a first season would be another one in each tab, and after each reload.
+task save_first_season {
+  if @saved.found is none and not @saved.is_unreadable {
+    @saved.change(_ => {})
+  }
+}
+
 var playing: Playback? = none
 
 pub live is_night = @playing is not none
@@ -54,8 +61,12 @@ pub action spend_night() {
   if not @can_arrange { return }
   evening = copy @current
 
-  // Another tab may have spent this night already.
-  @saved.change(it => if it.season.day() == evening.day() { it.season.end_day() })
+  // Another tab may have spent this night already, or have gone on to another bird.
+  @saved.change(it => {
+    if it.season.seed == evening.seed and it.season.day() == evening.day() { it.season.end_day() }
+  })
+
+  if @saved.value.season.seed != evening.seed { return }
   night = copy (@saved.value.season.nights.get(evening.nights.size) else return)
   start = Playback { evening, night }
   for beat in 0..=start.last_beat() {

@@ -1,4 +1,6 @@
-import test_tabs { css, open_blank_tab }
+import test_tabs { BrowserTab, css, open_blank_tab, open_tab }
+import ./browsing { name_at, open_season, sleep_on_it }
+import ./rules/samples { item, season_of }
 
 with test_tabs
 
@@ -14,4 +16,33 @@ test "a season that the first version saved still loads" {
   tab.click("Diary")
   expect tab.texts(css(".heap li"))
     == ["small green bottle cap", "wilted small white flower", "wilted small red berry"]
+}
+
+fn names_in(tab: BrowserTab) -> List<Text> { places.all().map(place => name_at(tab, place)) }
+
+test "a first morning that hasn't been touched is the same in every tab, and after a reload" {
+  tab = open_tab("/")
+  first_sight = names_in(tab)
+  expect names_in(open_tab("/")) == first_sight
+  tab.reload()
+  expect names_in(tab) == first_sight
+}
+
+test "a save that can't be read isn't written over just by opening the page" {
+  tab = open_blank_tab()
+  tab.store(:local, "bowerbird", "from a later version")
+  tab.visit("/")
+  expect tab.is_visible("Day 1 of 10")
+  expect tab.stored(:local, "bowerbird") == "from a later version"
+}
+
+test "a tab that hasn't heard of a new bird neither spends nor acts out his night" {
+  tab = open_season(season_of([(0, item(:small, :green, :shell))]))
+  var other = Season(2)
+  for _ in 0..each(0, 1) { other.end_day() }
+
+  tab.store(:local, "bowerbird", json.encode(Save { season: other }), is_heard: false)
+  tab.click("Let night fall")
+  expect tab.count(css(".night")) == 0 and tab.is_visible("Day {other.day()} of 10")
+  expect tab.stored(:local, "bowerbird") == json.encode(Save { season: other })
 }
