@@ -1,3 +1,4 @@
+import widgets/dialog
 import widgets/tabs
 import ./controls { Controls }
 import ./courtship { Courtship }
@@ -8,9 +9,12 @@ import ./hand
 import ./her_view { HerView }
 import ./notebook { Notebook }
 import ./report { Report }
-import ./rules/season { last_day }
+import ./rules/season { Season, last_day }
 import ./stage { Stage }
 import ./young_males { YoungMales }
+
+// No handler throws a season away unless it's over, or the player has said yes.
+claim before game.begin_season() { dialog.confirm returned true or Season.is_over returned true }
 
 table Outlook | label: Str {
   stage       | "The stage"

@@ -18,7 +18,7 @@ pub view Outcome() {
       <p>"There's another bower down the gully. He blames you."</p>
     }
     <p>"You worked out {@right} of his {secret_count} secrets. They're all in your notes now."</p>
-    <button class="primary" on.click={game.begin_season()}>"Help another bird"</button>
+    <button class="primary" on.click={await start_over()}>"Help another bird"</button>
   </section>
 }
 

@@ -12,6 +12,16 @@ pub data Piece { key id: Int, item: Item, place: Place?, at: Point, radius: F64 
 // They're in the order of their ids, since an element that changes places with another one would
 // jump to its new position, and not glide there.
 pub fn pieces_of(ground: Ground, heap: [Item]) -> List<Piece> {
+  // Nothing is left out of the picture.
+  claim every place: Place {
+    ground.at(place) is none
+      or result.any(piece => piece.place == place and ground.at(place) == piece.item)
+  }
+
+  claim every item in heap {
+    result.any(piece => piece.place is none and piece.item == item)
+  }
+
   var pieces = List<Piece>()
   for place in 0..place_count {
     item = ground.at(place) else continue

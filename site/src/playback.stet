@@ -18,6 +18,10 @@ pub fn Playback.last_beat(self) -> Int { 2 * @night.moves.size + 1 }
 pub fn Playback.ground(self) -> Ground { @night.grounds[@beat / 2] }
 
 pub fn Playback.heap(self) -> List<Item> {
+  // The heap only grows while he's watched, and ends as the morning will have it.
+  claim result.starts_with(@evening.heap)
+  claim if @beat == @last_beat() { result == @evening.heap + @night.rejected() }
+
   thrown = @night.moves[..@beat / 2].filter(move => move.to is none)
   @evening.heap + thrown.map(move => move.item)
 }
