@@ -109,3 +109,18 @@ test "the finds differ from day to day, and from season to season" {
 
   expect baskets.size == 3 * 9
 }
+
+test "a busy season reads back from its save at every dusk and dawn" {
+  var season = Season(each(0..4))
+  while not season.is_over() {
+    for from in basket_start..places.place_count {
+      season.rearrange(from, season.ground.places.find(none) else from)
+    }
+
+    expect json.try_decode<Season>(json.encode(season)) == season
+    season.end_day()
+    expect json.try_decode<Season>(json.encode(season)) == season
+  }
+
+  expect season.heap.size >= 9
+}
