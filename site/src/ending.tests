@@ -1,3 +1,4 @@
+import json
 import test_tabs { css }
 import ./browsing { carry, name_at, open_season, open_with, sleep_on_it }
 import ./rules/samples { arrange_well, item, season_of }
@@ -47,6 +48,15 @@ test "a bare stage loses her, can't be changed afterward, and leads on to anothe
   tab.click("Help another bird")
   expect tab.is_visible("Day 1 of 10") and tab.is_visible("Let night fall")
   expect tab.count(css(".box[aria-pressed=true]")) == 0
+}
+
+test "a tab that hasn't heard of the ending can't change the notes" {
+  var played = last_evening(_ => {})
+  tab = open_season(played)
+  played.end_day()
+  tab.store(:local, "bowerbird", json.encode(game.Save { season: played }), is_heard: false)
+  tab.click("blue goes far left")
+  expect tab.is_visible("You worked out 0 of his 10 secrets. They're all in your notes now.")
 }
 
 test "starting over asks first, and cuts a night short" {

@@ -1,6 +1,7 @@
 import test_tabs { BrowserTab, css, wait }
 import ./art/plan
 import ./browsing { carry, distance, name_at, open_with, place, sleep_on_it }
+import ./rules/places { Place }
 import ./rules/samples { item }
 
 with test_tabs
@@ -65,6 +66,24 @@ test "wilted flowers are counted, and can be replaced" {
   expect name_at(tab, 2) == "wilted small white flower" and tab.count(css(".piece .wilted")) == 2
   tab.click("Replace 2 wilted")
   expect name_at(tab, 2) == "small white flower" and tab.count(css(".piece .wilted")) == 0
+}
+
+test "a gift that wilts while he's busy is counted and replaced too" {
+  // Nine eyesores take all his moves for three nights.
+  eyesores = List.filled_by(9, spot => (Place(spot), item(:small, :green, :cap)))
+  tab = open_with(eyesores + [(Place(32), item(:small, :blue, :flower))])
+  for _ in 0..3 { sleep_on_it(tab) }
+
+  expect name_at(tab, 32) == "wilted small blue flower"
+  tab.click("Replace 1 wilted")
+  expect name_at(tab, 32) == "small blue flower"
+}
+
+test "a step within one wedge and row is reported as a nudge" {
+  tab = open_with([(0, item(:small, :blue, :cap)), (9, item(:medium, :blue, :cap))])
+  sleep_on_it(tab)
+  expect tab.texts(css(".report li"))
+    == ["He nudged the small blue bottle cap along far left row 1."]
 }
 
 test "a track runs from where the object was to where it is now" {

@@ -69,6 +69,14 @@ test "the keyboard can carry an object from the basket to the stage" {
   expect name_at(tab, 2) == "large red shell"
 }
 
+test "each arrow key moves the focus its own way" {
+  (key, to) = each(("left", 10), ("right", 12), ("up", 19), ("down", 3))
+  tab = open_with([])
+  tab.focus(place(11))
+  tab.press(key)
+  expect tab.is_focused(place(to))
+}
+
 test "an object that another tab moves is no longer held in this one" {
   tab = open_two_finds()
   tab.click(place(34))

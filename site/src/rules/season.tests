@@ -8,6 +8,10 @@ test "a season opens with a littered stage and a basket of every color" (seed: u
   expect items.Color.all.all(color => places[basket_start..].any(held => held?.look.color == color))
 }
 
+test "every season has a bird with a taste of his own" {
+  expect Set.of(List.filled_by(10, seed => Season(seed).taste)).size == 10
+}
+
 test "a flower wilts after three nights, and can be replaced before he throws it out" {
   var season = season_of([(0, item(:small, :blue, :flower)), (2, item(:small, :white, :flower))])
   for _ in 0..3 {
@@ -108,6 +112,8 @@ test "the finds differ from day to day, and from season to season" {
   }
 
   expect baskets.size == 3 * 9
+  expect items.Kind.all.all(kind => baskets.any(looks => looks.any(look => look.kind == kind)))
+  expect items.Bulk.all.all(bulk => baskets.any(looks => looks.any(look => look.bulk == bulk)))
 }
 
 test "a busy season reads back from its save at every dusk and dawn" {

@@ -56,3 +56,9 @@ test "birds differ in their colors, their slope and their treasure" {
   expect Slope.all.all(slope => tastes.any(it => it.slope == slope))
   expect Kind.all.all(kind => tastes.any(it => it.treasure == kind))
 }
+
+test "he's proudest of the object that earns most, wherever it lies" {
+  (plain, treasure) = (item(:small, :blue, :shell), item(:small, :blue, :feather))
+  expect sample_taste.pride(ground_of([(0, plain), (1, treasure), (31, plain)])) == 1
+  expect sample_taste.pride(ground_of([(32, treasure)])) is none
+}

@@ -55,3 +55,10 @@ test "exactly five minutes wins her, but only at the last dawn" {
   expect seconds_stayed(won, won.nights[8]) == 300 and is_won(won)
   expect not is_won(ending_with(2))
 }
+
+test "a stage that's worse than a bare one holds her for no time, and never for less" {
+  var played = season_of(List.filled_by(4, spot => (Place(spot), item(:small, :green, :cap))))
+  played.end_day()
+  expect sample_taste.score(played.nights[0].dawn()) == -12
+  expect seconds_stayed(played, played.nights[0]) == 0
+}
