@@ -71,7 +71,6 @@ fn Apprentice.rehearse(edit self) {
   memory = @visits.last() else return
   var changes = 0
   for spot in 0..stage_size {
-    invariant changes <= @who.pace
     invariant differences(@practice, memory.display) + changes
       == differences(old @practice, memory.display)
     invariant changes == @who.pace
