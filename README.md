@@ -26,14 +26,31 @@ He gives four colors a wedge each, and can't stand the fifth. Each row has a siz
 
 ## The rules that it keeps
 
-These are proved, for every taste and every arrangement, by the claims in site/src/rules.
+### Proved
 
-- **He only moves an object if that improves the arrangement.** Each move raises its score, by a taste that stays the same all season.
-- **He makes at most three moves a night,** and only stops sooner if no single move would help. A move takes one object to an empty spot or to the heap, and disturbs nothing else. In the morning, everything on the stage and the leaf is where he left it.
-- **What he rejects stays on his heap.** It's added that night, nothing is taken off, and nothing on the heap is ever back on the stage, on the leaf or in the basket. He never throws out a fresh object of a color that he likes.
-- **Apprentices copy only displays that they've visited.** Each object on a practice stage is like one that its owner saw in that spot on a visit, and what he remembers of a visit was really there at that dawn.
+These hold for every taste and every arrangement, by the claims in site/src/rules.
 
-The rest is only tested: that the score and his dislikes are as described above, that he picks the best of his moves, when things wilt, that the apprentices do get on with their copying, and how long she stays. So is the balance, on eight seasons, in which a player who knows his taste wins and one who just fills the stage loses. Page tests cover the controls, saving, two tabs at once, and the figures, lists and drawings. Nothing about what's drawn is proved, and the animation has only been checked from still pictures.
+- **He only moves an object if that improves the arrangement.** Each move raises its score, and no other move would raise it more. The score and his dislikes are as described above, by a taste that stays the same all season.
+- **He makes at most three moves a night,** and only stops sooner if no single move would help. A move takes one object to an empty spot or to the heap, and disturbs nothing else.
+- **What he rejects stays on his heap.** The heap is always just what he has rejected, in order and each object once. Nothing on it is ever back on the stage, on the leaf or in the basket. He never throws out a fresh object of a color that he likes.
+- **Apprentices copy only displays that they've visited.** There's one Pip, one Tuck and one Wisp, and each has come on all of his days so far and on no other. What he remembers of a visit is the fresh objects that were on the stage at that dawn, and each object on his practice stage is like one that he saw in that spot. Each day he gets as much closer to his latest visit as his pace allows.
+- **Morning finds the stage and the leaf as he left them,** with the same objects, each a night older. What was in the basket is gone, and it has six new finds. On day 10 the basket is empty, and nothing has aged since she saw it.
+- **Flowers wilt after three nights and berries after four,** and nothing else does.
+- **Your changes do just what they say.** A move trades what's in two places. Replacing brings a fresh object of the same kind, color and size, and only for one that has wilted. Neither touches anything else, and once the season is over, nothing in it changes.
+
+Three more are proved outside rules/. The heap only grows while a night is acted out (playback.stet). The list of objects to draw leaves out nothing on the ground or the heap (pieces.stet). And no handler calls `begin_season` unless the season is over or you've said yes (app.stet), which rests on Stet's experimental model of a page.
+
+### Checked when a save is read
+
+A save can be edited by hand, so it's checked against the claims on its types, and if it breaks one, a new season begins. That covers his four different colors, that each night has at most three moves and each is an improvement, the heap, and who has visited, when, and what he saw and copied. It doesn't cover whether he chose his best move or stopped too soon, whether one day's ground follows from the last, an apprentice's pace, or your guesses.
+
+### Only tested
+
+- The figures that the proofs take as given: each young male's days and pace, and each row's size, of which it's only proved that it never shrinks with distance.
+- What the forest provides: the storm's litter, that each basket has every color and differs from the last, and that birds differ.
+- How long she stays and when she's won, which object he's proudest of, and the field notes.
+- The balance, on eight seasons, in which a player who knows his taste wins and one who just fills the stage loses.
+- The page: that each control calls the right rule, saving, two tabs at once, that a save from the first version still loads, and the figures, lists and drawings. The animation has only been checked from still pictures.
 
 ## The code
 
@@ -42,6 +59,7 @@ The rest is only tested: that the score and his dislikes are as described above,
 | rules/ | The game, with no vars or views. Start at season.stet. |
 | art/ | Geometry, and drawings that know nothing of the game in progress. |
 | game.stet, hand.stet | The saved game, and the object that's being carried. |
+| golden/ | A save from the first version, for a test. Don't regenerate it. |
 | The other files | One part of the page each, put together by app.stet. |
 
 It uses Stet's look, tabs, dialog and icons. It leaves out these parts:
