@@ -46,3 +46,32 @@ test "a tab that hasn't heard of a new bird neither spends nor acts out his nigh
   expect tab.count(css(".night")) == 0 and tab.is_visible("Day {other.day()} of 10")
   expect tab.stored(:local, "bowerbird") == json.encode(Save { season: other })
 }
+
+fn on_day(day: Int, seed: Int) -> Season {
+  var season = Season(seed)
+  while season.day() < day { season.end_day() }
+
+  season
+}
+
+test "a tab that was left on an ending doesn't throw away the season that another has begun" {
+  tab = open_season(on_day(10, 1))
+  tab.store(:local, "bowerbird", json.encode(Save { season: on_day(6, 2) }), is_heard: false)
+  tab.click("Help another bird")
+  expect tab.texts(css(".day")) == ["Day 6 of 10"]
+}
+
+test "a yes to leaving one bird doesn't throw away the next" {
+  tab = open_season(on_day(3, 1))
+  tab.click("Start over")
+  tab.store(:local, "bowerbird", json.encode(Save { season: on_day(6, 2) }))
+  tab.click("Leave him")
+  expect tab.texts(css(".day")) == ["Day 6 of 10"]
+}
+
+test "a night is cut short when another tab goes on to another bird" {
+  tab = open_season(on_day(3, 1))
+  tab.click("Let night fall")
+  tab.store(:local, "bowerbird", json.encode(Save { season: on_day(6, 2) }))
+  expect tab.texts(css(".day")) == ["Day 6 of 10"] and tab.count(css(".night")) == 0
+}
