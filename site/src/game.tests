@@ -1,5 +1,5 @@
-import test_tabs { BrowserTab, css, open_blank_tab, open_tab }
-import ./browsing { name_at, open_season, sleep_on_it }
+import test_tabs { BrowserTab, css, open_blank_tab, open_tab, wait }
+import ./browsing { carry, name_at, open_season, sleep_on_it }
 import ./rules/samples { item, season_of }
 
 with test_tabs
@@ -74,4 +74,64 @@ test "a night is cut short when another tab goes on to another bird" {
   tab.click("Let night fall")
   tab.store(:local, "bowerbird", json.encode(Save { season: on_day(6, 2) }))
   expect tab.texts(css(".day")) == ["Day 6 of 10"] and tab.count(css(".night")) == 0
+}
+
+type Control = carry | replace | tick | night | start_over
+type Elsewhere = moved | ticked | slept | finished | other_bird | later_version
+
+fn use(tab: BrowserTab, control: Control) {
+  match control {
+    :carry => carry(tab, 34, 20)
+    :replace => tab.click("Replace 1 wilted")
+    :tick => tab.click("blue goes left")
+    :night => tab.click("Let night fall")
+    :start_over => {
+      tab.click("Start over")
+      tab.click("Leave him")
+    }
+  }
+}
+
+// Returns what another tab has saved, after it went on from this season.
+fn saved_after(elsewhere: Elsewhere, season: Season) -> Text {
+  var save = Save { season }
+  match elsewhere {
+    :moved => save.season.rearrange(34, 35)
+    :ticked => save.guesses = [:wedge(:left, :blue)]
+    :slept => save.season.end_day()
+    :finished => while not save.season.is_over() { save.season.end_day() }
+    :other_bird => save.season = on_day(4, 2)
+    :later_version => return "from a later version"
+  }
+
+  json.encode(save)
+}
+
+// It's day 4, with a flower to replace and a full basket.
+fn busy_morning() -> Season {
+  var season = season_of([(0, item(:small, :blue, :flower))])
+  for _ in 0..3 { season.end_day() }
+
+  season
+}
+
+test "each control changes the game when the player has seen it as it's saved" {
+  tab = open_season(busy_morning())
+  use(tab, Control.all[each(0..Control.all.size)])
+  expect tab.stored(:local, "bowerbird") != json.encode(Save { season: busy_morning() })
+}
+
+test "no control changes a game that the player hasn't seen, and the tab catches up" {
+  set_time_limit(120s)
+  control = Control.all[each(0..Control.all.size)]
+  elsewhere = Elsewhere.all[each(0..Elsewhere.all.size)]
+  tab = open_season(busy_morning())
+  newer = saved_after(elsewhere, busy_morning())
+  tab.store(:local, "bowerbird", newer, is_heard: false)
+  use(tab, control)
+  expect tab.stored(:local, "bowerbird") == newer
+
+  wait(10s)
+  day = json.try_decode<Save>(newer)?.season.day() else 1
+  expect tab.texts(css(".day")) == ["Day {day} of 10"]
 }
