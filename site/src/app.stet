@@ -14,7 +14,12 @@ import ./stage { Stage }
 import ./young_males { YoungMales }
 
 // No handler throws a season away unless it's over, or the player has said yes.
-claim before game.begin_season() { dialog.confirm returned true or Season.is_over returned true }
+claim before game.begin_season(leaving) {
+  dialog.confirm returned true or Season.is_over(self: leaving.season) returned true
+}
+
+// Nothing is saved except by `change`, which leaves alone a game that the player hasn't seen.
+claim never uses Storage.set except [game.change]
 
 table Outlook | label: Str {
   stage       | "The stage"

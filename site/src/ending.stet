@@ -31,14 +31,15 @@ pub view StartOver() {
 
 fn start_over() {
   detail = "This stage and your notes will be lost, and the next bird will have a taste of his own."
-  is_sure = game.current.is_over()
+  leaving = copy game.known
+  is_sure = (not game.is_night and leaving.season.is_over())
     or await dialog.confirm(
       "Leave this bird?",
       detail: detail,
       accept: "Leave him",
       is_destructive: true,
     )
-  if is_sure { game.begin_season() }
+  if is_sure { game.begin_season(leaving) }
 }
 
 // The female, in the picture of the stage, once she has chosen him.

@@ -17,10 +17,13 @@ fn new_seed() -> Int { Random.below(1_000_000_000) }
 var first_seed = new_seed()
 live saved = storage.slot("bowerbird", Save { season: Season(@first_seed) })
 
+// The game as this tab last heard of it. In the night, that's already the next morning.
+pub live known = @saved.value
+
 // Until it's saved, a first season would be another one in each tab, and after each reload.
 task save_first_season {
   if @saved.found is none and not @saved.is_unreadable {
-    @saved.change(_ => {})
+    change(@known, _ => {})
   }
 }
 
@@ -29,29 +32,40 @@ var playing: Playback? = none
 pub live is_night = @playing is not none
 
 // While a night is being acted out, the page doesn't give away how it ends.
-pub live current = @playing?.evening else @saved.value.season
+pub live current = @playing?.evening else @known.season
 pub live ground = @playing?.ground() else @current.ground
 pub live heap = @playing?.heap() else @current.heap
 pub live pose = @playing?.pose() else at_rest
 
-pub live guesses = @saved.value.guesses
+pub live guesses = @known.guesses
 pub live can_arrange = not @is_night and not @current.is_over()
 
-pub fn rearrange(from: Place, to: Place) { @saved.change(it => it.season.rearrange(from, to)) }
+type Outdated {}
+
+// A frozen tab misses what the others save, and a question can stay open while they play on. So a
+// change is only made to the game that the player saw. Otherwise this tab just catches up.
+fn change(seen: Save, make_change: pure fn(edit Save)) {
+  @saved.change(it => if it == seen { make_change(edit it) } else { fail Outdated {} }) catch _ {
+    @saved.read_again()
+  }
+}
+
+pub fn rearrange(from: Place, to: Place) { change(@known, it => it.season.rearrange(from, to)) }
 
 pub fn replace_wilted() {
-  @saved.change(it => {
+  change(@known, it => {
     for place in places.all() { it.season.freshen(place) }
   })
 }
 
 pub fn toggle_guess(guess: Guess) {
-  @saved.change(it => if not it.season.is_over() { toggle(edit it.guesses, guess) })
+  change(@known, it => if not it.season.is_over() { toggle(edit it.guesses, guess) })
 }
 
-pub fn begin_season() {
+pub fn begin_season(leaving: Save) {
   skip_to_dawn()
-  @saved.set(Save { season: Season(new_seed()) })
+  next = Season(new_seed())
+  change(leaving, it => it = Save { season: next })
 }
 
 // The whole night is saved at once, so a reload in the middle of it lands on the next morning.
@@ -60,14 +74,11 @@ pub action spend_night() {
 
   if not @can_arrange { return }
   evening = copy @current
+  change(@known, it => it.season.end_day())
 
-  // Another tab may have spent this night already, or have gone on to another bird.
-  @saved.change(it => {
-    if it.season.seed == evening.seed and it.season.day() == evening.day() { it.season.end_day() }
-  })
-
-  if @saved.value.season.seed != evening.seed { return }
-  night = copy (@saved.value.season.nights.get(evening.nights.size) else return)
+  // If this tab was behind, another may have spent the night instead, or gone on to another bird.
+  if @known.season.seed != evening.seed { return }
+  night = copy (@known.season.nights.get(evening.nights.size) else return)
   start = Playback { evening, night }
   for beat in 0..=start.last_beat() {
     @playing = Playback { ..start, beat }
@@ -75,6 +86,13 @@ pub action spend_night() {
   }
 
   @playing = none
+}
+
+// Another tab can go on to another bird in the middle of a night.
+task stop_watching_old_bird {
+  run while @current.seed != @known.season.seed
+
+  skip_to_dawn()
 }
 
 pub fn skip_to_dawn() {

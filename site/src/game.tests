@@ -1,5 +1,5 @@
 import test_tabs { BrowserTab, css, open_blank_tab, open_tab, wait }
-import ./browsing { carry, name_at, open_season, sleep_on_it }
+import ./browsing { name_at, open_season, place, sleep_on_it }
 import ./rules/samples { item, season_of }
 
 with test_tabs
@@ -77,11 +77,14 @@ test "a night is cut short when another tab goes on to another bird" {
 }
 
 type Control = carry | replace | tick | night | start_over
-type Elsewhere = moved | ticked | slept | finished | other_bird | later_version
+type Elsewhere = moved | ticked | slept | finished | other_bird
 
 fn use(tab: BrowserTab, control: Control) {
   match control {
-    :carry => carry(tab, 34, 20)
+    :carry => {
+      tab.press_in(place(34), "enter")
+      tab.press_in(place(20), "enter")
+    }
     :replace => tab.click("Replace 1 wilted")
     :tick => tab.click("blue goes left")
     :night => tab.click("Let night fall")
@@ -101,7 +104,6 @@ fn saved_after(elsewhere: Elsewhere, season: Season) -> Text {
     :slept => save.season.end_day()
     :finished => while not save.season.is_over() { save.season.end_day() }
     :other_bird => save.season = on_day(4, 2)
-    :later_version => return "from a later version"
   }
 
   json.encode(save)
@@ -132,6 +134,13 @@ test "no control changes a game that the player hasn't seen, and the tab catches
   expect tab.stored(:local, "bowerbird") == newer
 
   wait(10s)
-  day = json.try_decode<Save>(newer)?.season.day() else 1
+  day = json.decode<Save>(newer).season.day()
   expect tab.texts(css(".day")) == ["Day {day} of 10"]
+}
+
+test "an open tab plays on if its save becomes unreadable, and sets that text aside" {
+  tab = open_season(busy_morning())
+  tab.store(:local, "bowerbird", "from a later version", is_heard: false)
+  use(tab, Control.all[each(0..Control.all.size)])
+  expect tab.stored(:local, "bowerbird.unread") == "from a later version"
 }
