@@ -130,3 +130,11 @@ test "a busy season reads back from its save at every dusk and dawn" {
 
   expect season.heap.size >= 9
 }
+
+test "the storm doesn't always leave a treasure in the color of his first wedge" {
+  seasons = List.filled_by(20, seed => Season(seed))
+  expect not seasons.all(season => {
+    looks = season.ground.places[..basket_start].filter_map(held => held?.look)
+    looks.any(look => look.kind == season.taste.treasure and look.color == season.taste.colors[0])
+  })
+}
