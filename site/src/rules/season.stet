@@ -60,7 +60,8 @@ fn display_on(day: Int, nights: [Night]) -> Display? {
 }
 
 pub fn Season.new(seed: Int) -> Season {
-  var rng = random.new(seed)
+  // The forest has the streams from 0 up. One that it shared would give his taste away.
+  var rng = random.stream(seed, -1)
   finds = forage.storm_litter(seed) + forage.basketful(seed, 1)
   Season.starting_with(seed, draw_taste(edit rng), finds)
 }
