@@ -1,6 +1,6 @@
 import test_tabs { BrowserTab, css, open_blank_tab, open_tab, wait }
 import ./browsing { name_at, open_season, place, sleep_on_it }
-import ./rules/samples { item, season_of }
+import ./rules/samples { item, on_day, season_of }
 
 with test_tabs
 
@@ -45,13 +45,6 @@ test "a tab that hasn't heard of a new bird neither spends nor acts out his nigh
   tab.click("Let night fall")
   expect tab.count(css(".night")) == 0 and tab.is_visible("Day {other.day()} of 10")
   expect tab.stored(:local, "bowerbird") == json.encode(Save { season: other })
-}
-
-fn on_day(day: Int, seed: Int) -> Season {
-  var season = Season(seed)
-  while season.day() < day { season.end_day() }
-
-  season
 }
 
 test "a tab that was left on an ending doesn't throw away the season that another has begun" {

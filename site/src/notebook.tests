@@ -1,6 +1,6 @@
 import test_tabs { BrowserTab, css }
-import ./browsing { distance, open_with, place, sleep_on_it }
-import ./rules/samples { item }
+import ./browsing { distance, open_season, open_with, place, sleep_on_it }
+import ./rules/samples { item, on_day }
 
 with test_tabs
 
@@ -40,4 +40,13 @@ test "a guess is chalked on the stage, replaces those it contradicts, and can be
   expect distance(tab, css(".chalk-wedge"), place(20)) < 80.0
   tab.click("blue goes right")
   expect tab.count(css(".chalk-wedge")) == 0
+}
+
+test "a guess that's ticked while he makes his last moves counts" {
+  evening = on_day(9, 1)
+  tab = open_season(evening)
+  tab.click("Let night fall")
+  tab.click("he treasures {evening.taste.treasure.plural}")
+  tab.click("Skip to dawn")
+  expect tab.is_visible("You worked out 1 of his 10 secrets. They're all in your notes now.")
 }

@@ -33,6 +33,14 @@ pub fn season_of(layout: [(Place, Item)]) -> Season {
   Season.starting_with(1, sample_taste, finds)
 }
 
+// Returns a season in which the player has done nothing but let night fall.
+pub fn on_day(day: Int, seed: Int) -> Season {
+  var season = Season(seed)
+  while season.day() < day { season.end_day() }
+
+  season
+}
+
 // A player who knows his taste keeps making the best change, until none helps.
 pub fn arrange_well(edit season: Season) {
   for place in 0..place_count { season.freshen(place) }
