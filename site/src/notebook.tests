@@ -50,3 +50,12 @@ test "a guess that's ticked while he makes his last moves counts" {
   tab.click("Skip to dawn")
   expect tab.is_visible("You worked out 1 of his 10 secrets. They're all in your notes now.")
 }
+
+test "a tick is kept on any day or night before the ending" {
+  (day, is_night) = (each(1..10), each(false, true))
+  tab = open_season(on_day(day, 1))
+  if is_night { tab.click("Let night fall") }
+  tab.click("blue goes left")
+  tab.reload()
+  expect tab.count(css(".box[title='blue goes left'][aria-pressed=true]")) == 1
+}
