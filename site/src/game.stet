@@ -58,8 +58,9 @@ pub fn replace_wilted() {
   })
 }
 
+// The notes stay open through the last night, until the page shows the ending.
 pub fn toggle_guess(guess: Guess) {
-  change(@known, it => if not it.season.is_over() { toggle(edit it.guesses, guess) })
+  if not @current.is_over() { change(@known, it => toggle(edit it.guesses, guess)) }
 }
 
 pub fn begin_season(leaving: Save) {
