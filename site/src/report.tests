@@ -1,8 +1,8 @@
 import test_tabs { BrowserTab, css, wait }
 import ./art/plan
-import ./browsing { carry, distance, name_at, open_with, place, sleep_on_it }
+import ./browsing { carry, distance, name_at, open_season, open_with, place, sleep_on_it }
 import ./rules/places { Place }
-import ./rules/samples { item }
+import ./rules/samples { item, season_of }
 
 with test_tabs
 
@@ -112,4 +112,16 @@ test "placing a gift isn't reported as a disagreement" {
   sleep_on_it(tab)
   expect tab.texts(css(".report h2")) == ["He accepts your gift"]
   expect tab.is_visible("He found nothing else that one move would improve.")
+}
+
+test "the last dawn lists his corrections too" {
+  var evening = season_of([])
+  for _ in 1..9 { evening.end_day() }
+
+  evening.rearrange(34, 32)
+  gift = evening.ground.at(32) else panic("the basket was empty")
+  tab = open_season(evening)
+  sleep_on_it(tab)
+  expect tab.is_visible("She flies on") and tab.texts(css(".trail")) == ["1"]
+  expect tab.count(css(".report li"), showing: gift.name()) == 1
 }
