@@ -1,8 +1,9 @@
+import json
 import test_tabs { BrowserTab, css, wait }
 import ./art/plan
 import ./browsing { carry, distance, name_at, open_season, open_with, place, sleep_on_it }
 import ./rules/places { Place }
-import ./rules/samples { item, season_of }
+import ./rules/samples { item, on_day, season_of }
 
 with test_tabs
 
@@ -124,4 +125,19 @@ test "the last dawn lists his corrections too" {
   sleep_on_it(tab)
   expect tab.is_visible("She flies on") and tab.texts(css(".trail")) == ["1"]
   expect tab.count(css(".report li"), showing: gift.name()) == 1
+}
+
+test "every dawn lists each of that night's moves, and no others" {
+  set_time_limit(120s)
+  tab = open_season(on_day(1, 1))
+  for day in 2..=10 {
+    // A gift gives him something to do on every night.
+    tab.press_in(place(34), "enter")
+    tab.press_in(place(32), "enter")
+    sleep_on_it(tab)
+    saved = json.decode<game.Save>(tab.stored(:local, "bowerbird") else panic("nothing was saved"))
+    moves = saved.season.nights[day - 2].moves
+    expect not moves.is_empty()
+    expect tab.texts(css("[aria-live] li")) == moves.map(wording.move_sentence)
+  }
 }
