@@ -70,8 +70,8 @@ view Page() {
       <Controls is_at_stage={@outlook == :stage}/>
     </div>
     <aside>
-      if game.current.is_over() { <Outcome/> } else { <Report/> }
-      <Courtship/><Notebook/>
+      if game.current.is_over() { <Outcome/> }
+      <Report/><Courtship/><Notebook/>
     </aside>
   </main>
 }
