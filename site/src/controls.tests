@@ -21,3 +21,10 @@ test "a wilted flower that's back in the basket isn't said to cost him a move" {
   tab = open_season(with_wilted_flower(34))
   expect not warns_of_wilting(tab) and tab.is_visible("Replace 1 wilted")
 }
+
+test "the warning about wilting shows just when he would spend a move on it" {
+  var season = with_wilted_flower(each(0, 7, 24, 31, 32, 33, 34, 39))
+  tab = open_season(season)
+  season.end_day()
+  expect warns_of_wilting(tab) == season.heap.any(it => it.is_wilted())
+}
