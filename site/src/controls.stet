@@ -38,7 +38,7 @@ fn hint() -> Text {
   }
 
   if hand.held_item is some(item) { return "Where should the {item.name()} go?" }
-  if game.ground.count_wilted() > 0 {
+  if game.ground.has_wilted_outside_basket() {
     return "Anything wilted will cost him a move to throw out, unless you replace it."
   }
 

@@ -78,3 +78,7 @@ pub fn Ground.count_in_basket(self) -> Int {
 }
 
 pub fn Ground.count_wilted(self) -> Int { @places.count(held => held?.is_wilted() else false) }
+
+pub fn Ground.has_wilted_outside_basket(self) -> Bool {
+  @places[..basket_start].any(held => held?.is_wilted() else false)
+}
