@@ -1,4 +1,4 @@
-import test_tabs { BrowserTab, css, open_tab }
+import test_tabs { BrowserTab, css, open_blank_tab, open_tab, wait }
 import ./browsing { carry, name_at, open_with, place, point_at_place }
 import ./rules/samples { item }
 
@@ -84,4 +84,23 @@ test "an object that another tab moves is no longer held in this one" {
   carry(other, 35, 34)
   tab.click(place(5))
   expect name_at(tab, 5) == "empty" and name_at(tab, 34) == "large red shell"
+}
+
+fn open_on_touch_screen(width: Int, height: Int) -> BrowserTab {
+  tab = open_blank_tab()
+  tab.add_touch_screen()
+  tab.resize(width, height)
+  tab.visit("/")
+  tab
+}
+
+test "a phone on its side can be scrolled past the stage" {
+  tab = open_on_touch_screen(667, 375)
+  tab.scroll_by(css("h1"), 0.0, 150.0)
+  wait(1s)
+  top = tab.bounding_box(css(".stage")).y
+  tab.finger_down(css("main"), 40.0, 400.0)
+  tab.finger_move(css("main"), 40.0, 200.0)
+  tab.finger_up()
+  expect tab.bounding_box(css(".stage")).y < top
 }
