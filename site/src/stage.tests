@@ -104,3 +104,17 @@ test "a phone on its side can be scrolled past the stage" {
   tab.finger_up()
   expect tab.bounding_box(css(".stage")).y < top
 }
+
+test "on any touch screen the whole stage shows at once, with room for a finger to scroll" {
+  (short, long) = each((320, 568), (375, 667), (390, 844), (430, 932), (600, 680), (768, 1024))
+  tab = open_on_touch_screen(short, long)
+  for (width, height) in [(short, long), (long, short)] {
+    tab.resize(width, height)
+    stage = tab.bounding_box(css(".stage"))
+    expect stage.width >= 300.0 and stage.width <= F64(width)
+    expect stage.height <= F64(height) - 44.0
+
+    // A press is only found in the picture if the picture fills its element.
+    expect (stage.width * 0.75 - stage.height).abs() < 1.0
+  }
+}
