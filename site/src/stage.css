@@ -1,6 +1,11 @@
 .stage { touch-action: pinch-zoom }
 .actors { pointer-events: none }
 
+/* A finger on the stage can't scroll the page, so the stage mustn't fill the screen. */
+@media (any-pointer: coarse) {
+  .stage { max-width: calc((100svh - 4rem) * 4 / 3); margin-inline: auto }
+}
+
 .place { outline: none }
 .open .place.filled { cursor: grab }
 .holding .place { cursor: pointer }
