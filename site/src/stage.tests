@@ -1,5 +1,6 @@
 import test_tabs { BrowserTab, css, open_blank_tab, open_tab, wait }
 import ./browsing { carry, name_at, open_with, place, point_at_place }
+import ./rules/places { Place }
 import ./rules/samples { item }
 
 with test_tabs
@@ -117,4 +118,20 @@ test "on any touch screen the whole stage shows at once, with room for a finger 
     // A press is only found in the picture if the picture fills its element.
     expect (stage.width * 0.75 - stage.height).abs() < 1.0
   }
+}
+
+// Touches a place, and slides this many of the screen's pixels to the right before letting go.
+fn tap_shakily(tab: BrowserTab, number: Place, pixels: F64) {
+  at = plan.point_of(number)
+  slip = pixels * plan.width / tab.bounding_box(css(".stage")).width
+  tab.finger_down(css(".stage"), at.x, at.y)
+  tab.finger_move(css(".stage"), at.x + slip, at.y)
+  tab.finger_up()
+}
+
+test "on a phone, a tap that slips by six pixels picks an object up" {
+  tab = open_two_finds()
+  tab.resize(360, 740)
+  tap_shakily(tab, 34, 6.0)
+  expect tab.is_visible("Where should the small blue berry go?")
 }
