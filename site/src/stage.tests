@@ -135,3 +135,19 @@ test "on a phone, a tap that slips by six pixels picks an object up" {
   tap_shakily(tab, 34, 6.0)
   expect tab.is_visible("Where should the small blue berry go?")
 }
+
+test "in a window of any size, a shaky tap is a tap and the shortest drag is a drag" {
+  (width, height) = each((320, 568), (390, 844), (768, 1024), (1920, 1080))
+  tab = open_with([(0, item(:small, :blue, :berry)), (34, item(:large, :red, :shell))])
+  tab.resize(width, height)
+  tap_shakily(tab, 34, 10.0)
+  tap_shakily(tab, 0, 10.0)
+  expect name_at(tab, 0) == "large red shell" and name_at(tab, 34) == "small blue berry"
+
+  // No two places are closer than those in the first row.
+  (from, to) = (plan.point_of(0), plan.point_of(1))
+  tab.finger_down(css(".stage"), from.x, from.y)
+  tab.finger_move(css(".stage"), to.x, to.y)
+  tab.finger_up()
+  expect name_at(tab, 1) == "large red shell" and tab.count(css(".held")) == 0
+}
