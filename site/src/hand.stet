@@ -3,8 +3,8 @@ import ./art/plan { Point }
 import ./game
 import ./rules/places { Place }
 
-// A press that travels no further than this is a click with a shaky hand.
-const drag_threshold = 14.0
+// A press that travels no more of the screen's pixels than this is a click with a shaky hand.
+const drag_threshold = 12.0
 
 data Press { pointer: Int, place: Place, start: Point }
 
@@ -65,10 +65,11 @@ pub fn press_at(pointer: Int, at: Point) {
   }
 }
 
-pub fn move_to(pointer: Int, at: Point) {
+// `zoom` is how many of the screen's pixels there are to each of the picture's units.
+pub fn move_to(pointer: Int, at: Point, zoom: F64) {
   pressed = @press else return
   if pressed.pointer != pointer { return }
-  if @dragged_to is not none or at.distance_to(pressed.start) > drag_threshold {
+  if @dragged_to is not none or at.distance_to(pressed.start) * zoom > drag_threshold {
     @held = pressed.place
     @dragged_to = at
     @was_dragged = true

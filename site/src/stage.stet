@@ -26,7 +26,7 @@ pub view Stage() {
     role="group"
     aria-label="The stage, the gift leaf and your basket"
     on.pointerdown={press(event)}
-    on.pointermove={hand.move_to(event.id, point_in_picture(event))}
+    on.pointermove={hand.move_to(event.id, point_in_picture(event), event.width / plan.width)}
     on.pointerup={hand.release(event.id)}
     on.pointercancel={hand.let_go()}
     on.click={hand.click(plan.place_near(point_in_picture(event)))}
