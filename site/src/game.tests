@@ -137,3 +137,18 @@ test "an open tab plays on if its save becomes unreadable, and sets that text as
   use(tab, Control.all[each(0..Control.all.size)])
   expect tab.stored(:local, "bowerbird.unread") == "from a later version"
 }
+
+// This is saved just as a Save is, but its guesses can be anything.
+data RawSave { season: Season, guesses: List<Guess> }
+RawSave is Json
+
+fn loads_with(ticks: List<Guess>) -> Bool {
+  json.try_decode<Save>(json.encode(RawSave { season: Season(1), guesses: ticks })) is not none
+}
+
+test "a save is refused if its notes tick one box twice, or two that can't both be right" {
+  expect loads_with([:outcast(:green), :wedge(:left, :red)])
+  expect not loads_with([:outcast(:green), :outcast(:green)])
+  expect not loads_with([:outcast(:green), :outcast(:red)])
+  expect not loads_with([:outcast(:green), :wedge(:left, :green)])
+}
