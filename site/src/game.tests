@@ -152,3 +152,11 @@ test "a save is refused if its notes tick one box twice, or two that can't both 
   expect not loads_with([:outcast(:green), :outcast(:red)])
   expect not loads_with([:outcast(:green), :wedge(:left, :green)])
 }
+
+test "a save loads just if its guesses could have been ticked in that order" (ticks: List<Guess>) {
+  var ticked = List<Guess>()
+  for guess in ticks { toggle(edit ticked, guess) }
+
+  expect loads_with(ticked)
+  expect loads_with(ticks) == (ticked == ticks)
+}
