@@ -28,7 +28,7 @@ test "two tabs that both let night fall spend just one" {
   tab = open_season(season_of([]))
   var ahead = season_of([])
   ahead.end_day()
-  tab.store(:local, "bowerbird", json.encode(game.Save { season: ahead }), is_heard: false)
+  tab.store(:local, "bowerbird", json.encode(game.Save(ahead)), is_heard: false)
   sleep_on_it(tab)
   expect tab.is_visible("Day 2 of 10")
 }

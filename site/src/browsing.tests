@@ -10,7 +10,7 @@ import ./rules/season { Season }
 
 pub fn open_season(saved: Season) -> BrowserTab {
   tab = open_blank_tab()
-  tab.store(:local, "bowerbird", json.encode(Save { season: saved }))
+  tab.store(:local, "bowerbird", json.encode(Save(saved)))
   tab.visit("/")
   tab
 }

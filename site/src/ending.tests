@@ -54,7 +54,7 @@ test "a tab that hasn't heard of the ending can't change the notes" {
   var played = last_evening(_ => {})
   tab = open_season(played)
   played.end_day()
-  tab.store(:local, "bowerbird", json.encode(game.Save { season: played }), is_heard: false)
+  tab.store(:local, "bowerbird", json.encode(game.Save(played)), is_heard: false)
   tab.click("blue goes far left")
   expect tab.is_visible("You worked out 0 of his 10 secrets. They're all in your notes now.")
 }

@@ -2,20 +2,24 @@
 import json { Json }
 import storage
 import ./playback { Playback, at_rest }
-import ./rules/guesses { Guess, toggle }
+import ./rules/guesses { Guess, agree, toggle }
 import ./rules/places { Place }
 import ./rules/season { Season }
 
 // stage.css gives the bird a little less than this to get anywhere.
 const beat_length = 850ms
 
-pub data Save { season: Season, guesses: List<Guess> = [] }
+pub type Save { pub readonly season: Season, pub readonly guesses: List<Guess> = [] }
+  claim agree(@guesses)
+
 pub Save is Json
+
+pub fn Save.new(season: Season) -> Save { Save { season } }
 
 fn new_seed() -> Int { Random.below(1_000_000_000) }
 
 var first_seed = new_seed()
-live saved = storage.slot("bowerbird", Save { season: Season(@first_seed) })
+live saved = storage.slot("bowerbird", Save(Season(@first_seed)))
 
 // The game as this tab last heard of it. In the night, that's already the next morning.
 pub live known = @saved.value
@@ -66,7 +70,7 @@ pub fn toggle_guess(guess: Guess) {
 pub fn begin_season(leaving: Save) {
   skip_to_dawn()
   next = Season(new_seed())
-  change(leaving, it => it = Save { season: next })
+  change(leaving, it => it = Save(next))
 }
 
 // The whole night is saved at once, so a reload in the middle of it lands on the next morning.

@@ -45,8 +45,17 @@ table contradicts(one: Guess, other: Guess) -> Bool {
   _            | _            => false
 }
 
+// No guess contradicts or repeats another.
+pub fn agree(guesses: [Guess]) -> Bool {
+  every later in 0..guesses.size {
+    every earlier in 0..later { not contradicts(guesses[later], guesses[earlier]) }
+  }
+}
+
 // Rubs a guess out if it's there. Otherwise pencils it in, in place of any that it contradicts.
 pub fn toggle(edit guesses: List<Guess>, guess: Guess) {
+  claim if agree(old guesses) { agree(guesses) }
+
   was_there = guesses.has(guess)
   guesses.retain(other => not contradicts(guess, other))
   if not was_there { guesses.push(guess) }
