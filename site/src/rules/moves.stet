@@ -8,6 +8,12 @@ import ./taste { Taste }
 pub data Move { item: Item, from: Place, to: Spot? }
 
 pub fn Move.is_possible(self, ground: Ground) -> Bool {
+  // He can take anything from the stage's 32 spots or the leaf's two, and nothing from the basket.
+  claim result
+    == (@from < 34
+      and ground.at(@from) == @item
+      and (@to is not some(spot) or ground.at(spot) is none))
+
   is_free = if @to is some(spot) { ground.at(spot) is none } else { true }
   @from < basket_start and ground.at(@from) == @item and is_free
 }
@@ -51,14 +57,7 @@ pub fn best_move(taste: Taste, ground: Ground) -> Move? {
   }
 
   claim if result is some(move) and move.to is none { taste.dislikes(move.item) }
-  claim if result is some(move) {
-    every other: Move {
-      if other.is_possible(ground) {
-        taste.score(other.applied_to(ground)) <= taste.score(move.applied_to(ground))
-      }
-    }
-  }
-
+  claim if result is some(move) { is_unbeaten(taste, ground, move) }
   claim if result is none { is_content(taste, ground) }
 
   best = try possible_moves(ground).max_by(move => taste.score(move.applied_to(ground)))
@@ -67,6 +66,15 @@ pub fn best_move(taste: Taste, ground: Ground) -> Move? {
   }
 
   if taste.score(best.applied_to(ground)) > taste.score(ground) { best } else { none }
+}
+
+// No other move would do more for the ground.
+pub spec fn is_unbeaten(taste: Taste, ground: Ground, move: Move) -> Bool {
+  every other: Move {
+    if other.is_possible(ground) {
+      taste.score(other.applied_to(ground)) <= taste.score(move.applied_to(ground))
+    }
+  }
 }
 
 // No move at all would improve the ground.

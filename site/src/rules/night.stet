@@ -2,7 +2,7 @@
 import json { Json }
 import ./ground { Ground }
 import ./items { Item, are_distinct }
-import ./moves { Move, best_move, is_content }
+import ./moves { Move, best_move, is_content, is_unbeaten }
 import ./taste { Taste }
 
 pub const moves_per_night = 3
@@ -33,9 +33,10 @@ pub fn Night.only_improves(self, taste: Taste) -> Bool {
 
 pub fn tidy(taste: Taste, dusk: Ground) -> Night {
   claim result.dusk() == dusk and result.only_improves(taste)
+  claim every i, move in result.moves { is_unbeaten(taste, result.grounds[i], move) }
 
-  // He only stops early when he can find nothing to improve.
-  claim result.moves.size == moves_per_night or is_content(taste, result.dawn())
+  // He makes three moves, and only stops early when he can find nothing to improve.
+  claim result.moves.size == 3 or (result.moves.size < 3 and is_content(taste, result.dawn()))
   claim every move in result.moves { move.to is not none or taste.dislikes(move.item) }
 
   // Each object that was there at dusk is either there at dawn or has been thrown out.
