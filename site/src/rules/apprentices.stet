@@ -43,17 +43,19 @@ pub fn Apprentice.after_morning(self, day: Int, display: Display) -> Apprentice 
 
   claim result.who == @who
   claim if day > 0 and @has_kept_his_days(day - 1) { result.has_kept_his_days(day) }
-
-  // He works toward the latest display that he saw, and gets as far as his pace allows.
-  claim if result.visits.last() is some(latest) {
-    differences(result.practice, latest.display)
-      == max(differences(@practice, latest.display) - @who.pace, 0)
-  }
+  claim is_a_days_work(self, result)
 
   var next = self
   if @who.visiting_days.has(day) { next.visits.push(Visit { day, display }) }
   next.rehearse()
   next
+}
+
+// He works toward the latest display that he saw, and gets as far as his pace allows.
+pub spec fn is_a_days_work(before: Apprentice, after: Apprentice) -> Bool {
+  after.visits.last() is not some(latest)
+    or differences(after.practice, latest.display)
+      == max(differences(before.practice, latest.display) - before.who.pace, 0)
 }
 
 spec fn differences(one: Display, other: Display) -> Int {

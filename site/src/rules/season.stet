@@ -1,7 +1,7 @@
 // A whole courtship season. The page can only change one through the methods here.
 import json { Json }
 import random
-import ./apprentices { Apprentice, Youngster }
+import ./apprentices { Apprentice, Youngster, is_a_days_work }
 import ./forage { Find }
 import ./ground { Display, Ground }
 import ./items { Item, Look, are_distinct }
@@ -153,6 +153,11 @@ pub fn Season.end_day(edit self) {
     }
   }
 
+  // Each young male does one day's work, no more and no less.
+  claim if not old @is_over() {
+    every i, young in old @apprentices { is_a_days_work(young, @apprentices[i]) }
+  }
+
   if @is_over() { return }
   @pass_night()
   if @is_over() {
@@ -177,6 +182,7 @@ fn Season.fill_basket(edit self, finds: [Find]) {
 
 fn Season.pass_night(edit self) {
   require not @is_over()
+  claim every i, young in old @apprentices { is_a_days_work(young, @apprentices[i]) }
 
   night = tidy(@taste, @ground)
   (tomorrow, display) = (@day() + 1, night.dawn().display())
