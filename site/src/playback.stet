@@ -18,12 +18,20 @@ pub fn Playback.last_beat(self) -> Int { 2 * @night.moves.size + 1 }
 pub fn Playback.ground(self) -> Ground { @night.grounds[@beat / 2] }
 
 pub fn Playback.heap(self) -> List<Item> {
-  // The heap only grows while he's watched, and ends as the morning will have it.
+  // The heap keeps what it had at dusk, and ends as the morning will have it.
   claim result.starts_with(@evening.heap)
   claim if @beat == @last_beat() { result == @evening.heap + @night.rejected() }
 
   thrown = @night.moves[..@beat / 2].filter(move => move.to is none)
   @evening.heap + thrown.map(move => move.item)
+}
+
+// Whatever is on the heap in one beat is still there in the next.
+pub proof fn heap_only_grows(now: Playback) {
+  require 0 <= now.beat < now.last_beat()
+  claim if now.heap() returns before {
+    if Playback { ..now, beat: now.beat + 1 }.heap() returns after { after.starts_with(before) }
+  }
 }
 
 pub fn Playback.pose(self) -> Pose {
