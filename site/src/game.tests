@@ -160,3 +160,21 @@ test "a save loads just if its guesses could have been ticked in that order" (ti
   expect loads_with(ticked)
   expect loads_with(ticks) == (ticked == ticks)
 }
+
+test "the game can be played and begun again, whatever is wrong with the storage" {
+  trouble = each("unreadable", "cleared", "full")
+  tab = open_season(on_day(1, 1))
+  match trouble {
+    "unreadable" => {
+      tab.store(:local, "bowerbird", "from a later version")
+      tab.reload()
+    }
+    "cleared" => tab.store(:local, "bowerbird", none)
+    else => tab.set_storage_full(true)
+  }
+
+  sleep_on_it(tab)
+  expect tab.texts(css(".day")) == ["Day 2 of 10"]
+  use(tab, :start_over)
+  expect tab.texts(css(".day")) == ["Day 1 of 10"]
+}

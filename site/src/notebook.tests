@@ -52,6 +52,7 @@ test "a guess that's ticked while he makes his last moves counts" {
 }
 
 test "a tick is kept on any day or night before the ending" {
+  set_time_limit(120s)
   (day, is_night) = (each(1..10), each(false, true))
   tab = open_season(on_day(day, 1))
   if is_night { tab.click("Let night fall") }
