@@ -11,11 +11,11 @@ It's a web page of HTML and SVG, written in Stet. Stet's pages are experimental,
 ## How to play
 
 - **Lay out the day's six finds.** Drag one, or tap it and then a spot, or use the arrow keys and Enter. Dropping one object on another trades them, and Escape lets go. What you put on the gift leaf he'll place himself, when he has a move to spare. What's left in the basket at dusk is gone by morning.
-- **Let night fall,** and see what he moves. The field notes tally his moves, and the guesses that you tick there are chalked on the stage.
+- **Let night fall,** and see what he moves. The field notes tally his moves, and the guesses that you tick there are chalked on the stage. You can change them until the last dawn.
 - **Replace what wilts.** Flowers last three nights, and berries four.
 - **Look around.** Her view shows whether the sizes make an even illusion, and which object he's proudest of. The young males show what they've copied, and the diary has every night and the heap.
 
-The game is saved in the browser, and is the same in every tab.
+The game is saved in the browser, and is the same in every tab. If a tab has fallen behind, a press that would change the game only brings that tab up to date.
 
 <details>
 <summary>How he judges a stage, which spoils a little</summary>
@@ -38,19 +38,31 @@ These hold for every taste and every arrangement, by the claims in site/src/rule
 - **Flowers wilt after three nights and berries after four,** and nothing else does.
 - **Your changes do just what they say.** A move trades what's in two places. Replacing brings a fresh object of the same kind, color and size, and only for one that has wilted. Neither touches anything else, and once the season is over, nothing in it changes.
 
-Three more are proved outside rules/. The heap only grows while a night is acted out (playback.stet). The list of objects to draw leaves out nothing on the ground or the heap (pieces.stet). And no handler calls `begin_season` unless the season is over or you've said yes (app.stet), which rests on Stet's experimental model of a page.
+A few more are proved outside rules/.
+
+- The heap only grows while a night is acted out (playback.stet).
+- The list of objects to draw leaves out nothing on the ground or the heap (pieces.stet).
+- No saved guess repeats or contradicts another (game.stet). The table of which ones contradict is only tested.
+- No handler calls `begin_season` unless the season that it leaves is over or you've said yes, and nothing is saved except by `game.change` (app.stet). Both rest on Stet's experimental model of a page. It's only tested that `change` leaves alone a game that you haven't seen, and that no other control begins a season.
 
 ### Checked when a save is read
 
-A save can be edited by hand, so it's checked against the claims on its types, and if it breaks one, a new season begins. That covers his four different colors, that each night has at most three moves and each is an improvement, the heap, and who has visited, when, and what he saw and copied. It doesn't cover whether he chose his best move or stopped too soon, whether one day's ground follows from the last, an apprentice's pace, or your guesses.
+A save can be edited by hand, so it's checked against the claims on its types, and if it breaks one, a new season begins. That covers his four different colors, that each night has at most three moves and each is an improvement, the heap, who has visited, when, and what he saw and copied, and that your guesses agree. It doesn't cover whether he chose his best move or stopped too soon, whether one day's ground follows from the last, or an apprentice's pace. Nor does it cover an id or an age so large that it overflows, which breaks that season until you start over.
 
 ### Only tested
 
-- The figures that the proofs take as given: each young male's days and pace, and each row's size, of which it's only proved that it never shrinks with distance.
-- What the forest provides: the storm's litter, that each basket has every color and differs from the last, and that birds differ.
+- The figures that the proofs take as given: the ten days, the six finds, each young male's days and pace, and each row's size, of which it's only proved that it never shrinks with distance.
+- What the forest provides: the storm's litter, that each basket has every color and differs from the last, that birds differ, and that the finds give away nothing of his taste.
 - How long she stays and when she's won, which object he's proudest of, and the field notes.
 - The balance, on eight seasons, in which a player who knows his taste wins and one who just fills the stage loses.
-- The page: that each control calls the right rule, saving, two tabs at once, that a save from the first version still loads, and the figures, lists and drawings. The animation has only been checked from still pictures.
+- The page: that each control calls the right rule, saving, two tabs at once, touch screens of several sizes, that a save from the first version still loads, and the figures, lists and drawings. The animation has only been checked from still pictures.
+
+## Questions for the owner
+
+- **Should an edited save be checked further?** It can still pass off a history that never happened, as above. Replaying each night would catch some of that, but a later change to his rules would then cost players their saves, and his taste is in the save for anyone to read.
+- **Should the page say when it can't read a save?** It now shows a new first morning without a word, which differs on each reload until it's played. The first move sets the old text aside, under the key `bowerbird.unread`.
+- **Should leaving a finished season ask first?** It now doesn't, and the diary and the notes go with it.
+- **Should dawn's visitors see what wilts that morning?** She and the young males now see the stage as he left it, and things age just afterward. So a flower can be wilted on your stage, and fresh in what Pip saw that day.
 
 ## The code
 
