@@ -13,6 +13,7 @@ It's a web page of HTML and SVG, written in Stet. Stet's pages are experimental,
 - **Lay out the day's six finds.** Drag one, or tap it and then a spot, or use the arrow keys and Enter. Dropping one object on another trades them, and Escape lets go. What you put on the gift leaf he'll place himself, when he has a move to spare. What's left in the basket at dusk is gone by morning.
 - **Let night fall,** and see what he moves. The field notes tally his moves, and the guesses that you tick there are chalked on the stage. You can change them until the last dawn.
 - **Replace what wilts.** Flowers last three nights, and berries four.
+- **Grant her wishes,** from day 5. He ignores them, so keep him busy with things that bother him more.
 - **Look around.** Her view shows whether the sizes make an even illusion, and which object he's proudest of. The young males show what they've copied, and the diary has every night and the heap.
 
 The game is saved in the browser, and is the same in every tab. If a tab has fallen behind, a press that would change the game only brings that tab up to date.
@@ -20,9 +21,32 @@ The game is saved in the browser, and is the same in every tab. If a tab has fal
 <details>
 <summary>How he judges a stage, which spoils a little</summary>
 
-He gives four colors a wedge each, and can't stand the fifth. Each row has a size, which never shrinks with distance, and he treasures one kind of object. An object on the stage earns 1 point, 5 more in its wedge, 4 more in a row of its size, and 3 more if it's his treasure. Two neighbors of one color earn 1. A wilted object, or one of the fifth color, costs 12. The female stays a second for each point, and 300 at the last dawn wins her.
+He gives four colors a wedge each, and can't stand the fifth. Each row has a size, which never shrinks with distance, and he treasures one kind of object. An object on the stage earns 1 point, 5 more in its wedge, 4 more in a row of its size, and 3 more if it's his treasure. Two neighbors of one color earn 1. A wilted object, or one of the fifth color, costs 12. The female stays a second for each point, and 20 more for each wish granted so far, but never less than no time. 400 seconds at the last dawn wins her.
 
 </details>
+
+### Her wishes
+
+- On each of days 5 to 9 she wishes for one color in one spot. The five spots differ. The color is never the one that he gives that wedge, and may be the one that he can't stand.
+- Wishes vary between seasons. Neither play nor a reload changes them, and none shows before its day. The page never foretells whether one will survive the night.
+- A wish is granted if its spot holds a fresh object of its color at the next dawn, whoever put it there. Otherwise it's missed for good.
+- He undid a missed wish if the stage showed it at dusk or after one of his moves. The move that's named is the last one that took it away.
+- The part of a stay that came from wishes is how much longer she stayed than she would have without them. So with a score of -12 and one wish, it's all 8 seconds, and the page says where the other 12 went.
+
+### His trades
+
+- He can trade two objects on the stage, if both are fresh and of colors that he likes. That's one move.
+- Among equally good moves, the others come before trades. Trades go by their earlier spot and then by their later one, row by row from the avenue and from left to right.
+- A trade has one number and one sentence, which names the earlier spot first, and the field notes tally both objects. He carries the earlier object over, and the other slides back, as when you drop one on another. Its track has an arrow at each end, and is rubbed out when you change what's at either.
+
+### Saves and endings
+
+- A season that was saved before she had wishes keeps its history, has no wishes, and is won at 300 seconds. He may trade on its remaining nights.
+- An edited save gets no checks beyond those listed below, so it can pass off a history that never happened.
+- A save that can't be read gets no notice. The page shows a new first morning, which differs on each reload until it's played. The first move sets the old text aside, under the key `bowerbird.unread`.
+- Leaving a finished season doesn't ask first, and the diary and the notes go with it.
+- Dawn's visitors see the stage as he left it, and things age just afterward. So a flower can be wilted on your stage, though it granted her wish that morning and is fresh in what Pip saw.
+- The ending counts the wishes that were granted. It counts the secrets that you worked out only if a guess is ticked.
 
 ## The rules that it keeps
 
@@ -56,13 +80,6 @@ A save can be edited by hand, so it's checked against the claims on its types, a
 - How long she stays and when she's won, which object he's proudest of, and the field notes.
 - The balance, on eight seasons, in which a player who knows his taste wins and one who just fills the stage loses.
 - The page: that each control calls the right rule, saving, two tabs at once, touch screens of several sizes, that a save from the first version still loads, and the figures, lists and drawings. The animation has only been checked from still pictures.
-
-## Questions for the owner
-
-- **Should an edited save be checked further?** It can still pass off a history that never happened, as above. Replaying each night would catch some of that, but a later change to his rules would then cost players their saves, and his taste is in the save for anyone to read.
-- **Should the page say when it can't read a save?** It now shows a new first morning without a word, which differs on each reload until it's played. The first move sets the old text aside, under the key `bowerbird.unread`.
-- **Should leaving a finished season ask first?** It now doesn't, and the diary and the notes go with it.
-- **Should dawn's visitors see what wilts that morning?** She and the young males now see the stage as he left it, and things age just afterward. So a flower can be wilted on your stage, and fresh in what Pip saw that day.
 
 ## The code
 
