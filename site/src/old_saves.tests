@@ -1,0 +1,40 @@
+// The page wrote these saves before she had wishes and he could trade. Both have the sample taste
+// and a full stage, on which he agreed with a jumble from the second night on.
+import test_tabs { BrowserTab, css, open_blank_tab }
+import ./browsing { sleep_on_it }
+
+with test_tabs
+
+const on_day_6: [u8] = embed "golden/day_6_before_wishes.json"
+const won_with_320: [u8] = embed "golden/won_before_wishes.json"
+
+fn open_save(save: [u8]) -> BrowserTab {
+  tab = open_blank_tab()
+  tab.store(:local, "bowerbird", save.utf8_lossy())
+  tab.visit("/")
+  tab
+}
+
+test "a season that was won with 320 seconds is still won, with the same diary and stays" {
+  tab = open_save(won_with_320)
+  expect tab.is_visible("She stays!") and tab.is_visible("She stayed 5 min 20 s")
+  tab.click("Diary")
+  expect tab.texts(css(".entry figcaption")).map(it => it.replace("At dawn she stayed ", ""))
+    == List<Text>.filled(4, "5 min 20 s") + List<Text>.filled(4, "5 min 50 s") + ["6 min 12 s"]
+  expect tab.texts(css(".entry li")) == [
+    "He threw the small green bottle cap on his heap.",
+    "He took the large white shell from the gift leaf to left row 4.",
+  ]
+  expect not tab.screen().contains("wish")
+}
+
+test "a season that was saved on day 6 goes on with no wishes, and takes five minutes to win" {
+  tab = open_save(on_day_6)
+  for day in 6..=10 {
+    expect tab.is_visible("Day {day} of 10") and not tab.screen().contains("wish")
+    expect tab.is_visible("It takes a visit of 5 min on day 10 to win her.")
+    if day < 10 { sleep_on_it(tab) }
+  }
+
+  expect tab.is_visible("She stays!")
+}
