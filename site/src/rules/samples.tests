@@ -5,6 +5,7 @@ import ./items { Bulk, Color, Item, Kind, Look }
 import ./places { Place, place_count }
 import ./season { Season }
 import ./taste { Taste }
+import ./wishes { Wish }
 
 // He wants blue, white, red and yellow from left to right, in rows of small, medium, medium and
 // large. He treasures feathers, and can't stand green.
@@ -14,8 +15,24 @@ pub const sample_taste = Taste {
   treasure: :feather,
 }
 
+// This is far right row 4, spot 2.
+pub const corner = 31
+
+pub const sample_wishes = [
+  Wish { spot: corner, color: :red },
+  Wish { spot: 4, color: :blue },
+  Wish { spot: 30, color: :blue },
+  Wish { spot: 29, color: :white },
+  Wish { spot: 28, color: :yellow },
+]
+
 pub fn item(bulk: Bulk, color: Color, kind: Kind, nights_out: Int = 0) -> Item {
   Item { id: 0, look: Look { kind, color, bulk }, nights_out }
+}
+
+// Throwing these out takes him a whole night.
+pub fn three_greens() -> List<(Place, Item)> {
+  List.filled_by(3, spot => (Place(spot), item(:small, :green, :shell)))
 }
 
 // Each object gets the number of its place as its id.
@@ -28,9 +45,9 @@ pub fn ground_of(layout: [(Place, Item)]) -> Ground {
   ground
 }
 
-pub fn season_of(layout: [(Place, Item)]) -> Season {
+pub fn season_of(layout: [(Place, Item)], wishes: [Wish; 5]? = sample_wishes) -> Season {
   finds = layout.map(((place, thing)) => Find { place, look: thing.look })
-  Season.starting_with(1, sample_taste, finds)
+  Season.starting_with(1, sample_taste, wishes, finds)
 }
 
 // Returns a season in which the player has done nothing but let night fall.

@@ -8,6 +8,7 @@ import ./items { Item, Look, are_distinct }
 import ./night { Night, tidy }
 import ./places { Place, basket_size, basket_start }
 import ./taste { Taste, draw_taste }
+import ./wishes { Wish, draw_wishes, first_wish_day, wish_count }
 
 // The female makes up her mind at dawn on this day.
 pub const last_day = 10
@@ -20,6 +21,9 @@ pub type Season {
   pub readonly heap: List<Item>,
   pub readonly apprentices: List<Apprentice>,
   next_id: Int,
+  // These are private, so that the page can't show one before its day. A season that was saved
+  // before she had wishes has none.
+  wishes: [Wish; wish_count]? = none,
 }
   claim @nights.size < last_day
   claim @taste.has_four_colors()
@@ -43,6 +47,11 @@ pub type Season {
   claim every method { @taste == old @taste and @heap.starts_with(old @heap) }
   // Nor does one alter the seed or rewrite the diary.
   claim every method { @seed == old @seed and @nights.starts_with(old @nights) }
+  // Her wishes never change, and once one is granted or missed, it stays so.
+  claim every method { @wishes == old @wishes }
+  claim every method {
+    every day in 1..old @day() { @is_granted(day) == (old self).is_granted(day) }
+  }
   // Once she has made up her mind, nothing changes at all.
   claim every pub method {
     if old @is_over() { identical(self, old self) }
@@ -60,13 +69,21 @@ fn display_on(day: Int, nights: [Night]) -> Display? {
 }
 
 pub fn Season.new(seed: Int) -> Season {
-  // The forest has the streams from 0 up. One that it shared would give his taste away.
-  var rng = random.stream(seed, -1)
+  claim result.has_wishes()
+
+  // The forest has the streams from 0 up. One that he shared would give his taste away.
+  var his = random.stream(seed, -1), hers = random.stream(seed, -2)
+  taste = draw_taste(edit his)
   finds = forage.storm_litter(seed) + forage.basketful(seed, 1)
-  Season.starting_with(seed, draw_taste(edit rng), finds)
+  Season.starting_with(seed, taste, draw_wishes(edit hers, taste), finds)
 }
 
-pub fn Season.starting_with(seed: Int, taste: Taste, finds: [Find]) -> Season {
+pub fn Season.starting_with(
+  seed: Int,
+  taste: Taste,
+  wishes: [Wish; wish_count]?,
+  finds: [Find],
+) -> Season {
   proved require taste.has_four_colors()
 
   var season = Season {
@@ -77,6 +94,7 @@ pub fn Season.starting_with(seed: Int, taste: Taste, finds: [Find]) -> Season {
     heap: [],
     apprentices: Youngster.all.map(who => Apprentice(who)),
     next_id: 0,
+    wishes,
   }
 
   for find in finds { season.bring(find.place, find.look) }
@@ -87,6 +105,28 @@ pub fn Season.starting_with(seed: Int, taste: Taste, finds: [Find]) -> Season {
 pub fn Season.day(self) -> Int { @nights.size + 1 }
 
 pub fn Season.is_over(self) -> Bool { @day() == last_day }
+
+pub fn Season.has_wishes(self) -> Bool { @wishes is not none }
+
+// Returns the wish that she made on this day, if that day has come.
+pub fn Season.wish_on(self, day: Int) -> Wish? {
+  claim (result is not none) == (@has_wishes() and 5 <= day <= 9 and day <= @day())
+  claim if result is some(wish) { @wishes is some(all) and wish == all[day - 5] }
+
+  if first_wish_day <= day <= @day() { (try @wishes).get(day - first_wish_day) } else { none }
+}
+
+// A wish is granted exactly when the stage shows it at the dawn after its own day.
+pub fn Season.is_granted(self, day: Int) -> Bool {
+  claim result
+    == (@wish_on(day) is some(wish)
+      and display_on(day + 1, @nights) is some(display)
+      and display[wish.spot]?.color == wish.color)
+
+  wish = @wish_on(day) else return false
+  night = @nights.get(day - 1) else return false
+  wish.is_shown_by(night.dawn())
+}
 
 // Returns the young males who have come to look this morning.
 pub fn Season.onlookers(self) -> List<Youngster> {
