@@ -17,6 +17,6 @@ test "her stay is judged after his corrections, and is charted by day" with test
   // Five perfect feathers earn 13 each, and two pairs earn 1 each.
   expect tab.texts(css(".courtship h2")) == ["She stayed 1 min 7 s"]
   expect tab.attribute(css(".courtship li:has(.bar)"), "aria-label") == "Day 2: 1 min 7 s"
-  expect (tab.attribute(css(".bar"), "style") else "").contains("16%")
-  expect (tab.attribute(css(".courtship ol"), "style") else "").contains("75%")
+  expect (tab.attribute(css(".bar"), "style") else "").contains("13%")
+  expect (tab.attribute(css(".courtship ol"), "style") else "").contains("80%")
 }

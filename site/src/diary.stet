@@ -4,7 +4,7 @@ import ./art/miniature { Miniature }
 import ./game
 import ./report { Corrections }
 import ./rules/night { Night }
-import ./rules/visitor { seconds_stayed }
+import ./rules/visitor { stay_after }
 import ./wording { duration }
 
 pub view Diary() {
@@ -45,7 +45,7 @@ view Entry(number: Int, night: Night) {
     </div>
     <Miniature
       display={night.dawn().display()}
-      caption="At dawn she stayed {duration(seconds_stayed(game.current, night))}"
+      caption="At dawn she stayed {duration(stay_after(game.current, number).seconds())}"
     />
   </section>
 }

@@ -1,7 +1,7 @@
 import json
 import test_tabs { css }
 import ./browsing { carry, name_at, open_season, open_with, sleep_on_it }
-import ./rules/samples { arrange_well, item, season_of }
+import ./rules/samples { item, outwit, season_of }
 import ./rules/season { Season, last_day }
 
 with test_tabs
@@ -17,7 +17,7 @@ fn last_evening(play: fn(edit Season)) -> Season {
 }
 
 test "a well kept stage wins her, and the notebook is marked against his real taste" {
-  tab = open_season(last_evening(it => arrange_well(edit it)))
+  tab = open_season(last_evening(it => outwit(edit it)))
   for label in [
     "blue goes far left",
     "red goes left",

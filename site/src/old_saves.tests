@@ -18,6 +18,7 @@ fn open_save(save: [u8]) -> BrowserTab {
 test "a season that was won with 320 seconds is still won, with the same diary and stays" {
   tab = open_save(won_with_320)
   expect tab.is_visible("She stays!") and tab.is_visible("She stayed 5 min 20 s")
+  expect (tab.attribute(css(".courtship ol"), "style") else "").contains("75%")
   tab.click("Diary")
   expect tab.texts(css(".entry figcaption")).map(it => it.replace("At dawn she stayed ", ""))
     == List<Text>.filled(4, "5 min 20 s") + List<Text>.filled(4, "5 min 50 s") + ["6 min 12 s"]
@@ -37,4 +38,13 @@ test "a season that was saved on day 6 goes on with no wishes, and takes five mi
   }
 
   expect tab.is_visible("She stays!")
+}
+
+test "the next bird after an old season has wishes, and takes 400 seconds" {
+  is_finished = each(false, true)
+  tab = open_save(if is_finished { won_with_320 } else { on_day_6 })
+  tab.click("Start over")
+  if not is_finished { tab.click("Leave him") }
+  tab.reload()
+  expect tab.is_visible("It takes a visit of 6 min 40 s on day 10 to win her.")
 }

@@ -5,6 +5,7 @@ import ./items { Bulk, Color, Item, Kind, Look }
 import ./places { Place, place_count }
 import ./season { Season }
 import ./taste { Taste }
+import ./visitor { stay_after }
 import ./wishes { Wish }
 
 // He wants blue, white, red and yellow from left to right, in rows of small, medium, medium and
@@ -76,4 +77,35 @@ pub fn best_swap(season: Season) -> (Place, Place)? {
   }
 
   best
+}
+
+// This player also grants the day's wish, if some decoys will keep him too busy to undo it.
+pub fn outwit(edit season: Season) {
+  arrange_well(edit season)
+  wish = season.wish_on(season.day()) else return
+  var plans: List<Season> = [season]
+  for from in 0..place_count {
+    if season.ground.fresh_look(from)?.color != wish.color { continue }
+    var plan = season
+    plan.rearrange(from, wish.spot)
+    lay_decoys(edit plan, wish.spot)
+    plans.push(plan)
+  }
+
+  season = copy plans.max_by(plan => worth(plan)) else panic("there's always a plan")
+}
+
+// Until the last night only the wish matters, since the stage can be put right the next day.
+fn worth(take plan: Season) -> Int {
+  plan.end_day()
+  stay = stay_after(plan, plan.nights.size)
+  if plan.is_over() { stay.seconds() } else { stay.granted }
+}
+
+// Puts three pairs of objects at the wrong ends of the stage.
+fn lay_decoys(edit season: Season, spared: Place) {
+  pairs: List<(Place, Place)> = [(0, 31), (7, 24), (1, 30), (6, 25)]
+  for (a, b) in pairs.filter(((a, b)) => a != spared and b != spared)[..3] {
+    season.rearrange(a, b)
+  }
 }

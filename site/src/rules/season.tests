@@ -1,4 +1,5 @@
-import ./samples { item, season_of }
+import ./samples { item, sample_taste, season_of, three_greens }
+import ./visitor { Stay, is_won, stay_after }
 
 type Step = rearrange(Place, Place) | freshen(Place) | end_day
 
@@ -137,4 +138,45 @@ test "the storm doesn't always leave a treasure in the color of his first wedge"
     looks = season.ground.places[..basket_start].filter_map(held => held?.look)
     looks.any(look => look.kind == season.taste.treasure and look.color == season.taste.colors[0])
   })
+}
+
+// Clears the ground, lays out just these objects, and lets the night pass.
+fn spend_night_with(edit season: Season, layout: [(Place, Item)]) {
+  season.ground = Ground()
+  for (place, thing) in layout { season.bring(place, thing.look) }
+
+  season.end_day()
+}
+
+// This earns 348 once he has thrown out its three greens. Each feather adds 3, and each misfit
+// costs 4.
+fn nearly_perfect(feathers: Int, misfits: Int) -> List<(Place, Item)> {
+  List.filled_by(basket_start, place => {
+    if place is 0 | 32 | 33 { return (Place(place), item(:small, :green, :shell)) }
+    bulk = if 8 <= place < 8 + misfits { :small } else { taste.bulk_for(:even, place / 8) }
+    color = sample_taste.color_for(places.wedge_of(place))
+    (Place(place), item(bulk, color, if place <= feathers { :feather } else { :shell }))
+  })
+}
+
+test "it takes 400 seconds to win her, with each granted wish counted once" {
+  (days, feathers, misfits, stay, wins) = each(
+    ([5, 6, 8], 0, 2, Stay { score: 340, granted: 3 }, true),
+    ([5, 7, 9], 1, 1, Stay { score: 340, granted: 3 }, true),
+    ([5, 7, 9], 2, 2, Stay { score: 339, granted: 3 }, false),
+    ([1, 2, 3], 17, 0, Stay { score: 399, granted: 0 }, false),
+    ([1, 2, 3], 20, 2, Stay { score: 400, granted: 0 }, true),
+  )
+
+  var season = season_of([])
+  for day in 1..last_day {
+    var layout = if day == 9 { nearly_perfect(feathers, misfits) } else { three_greens() }
+    if days.has(day) and season.wish_on(day) is some(wish) {
+      layout.push((wish.spot, item(:large, wish.color, :shell)))
+    }
+
+    spend_night_with(edit season, layout)
+  }
+
+  expect stay_after(season, 9) == stay and is_won(season) == wins
 }

@@ -1,16 +1,18 @@
 import ./places { Place, basket_start, stage_size, place_count }
-import ./samples { arrange_well, item, sample_taste, season_of }
+import ./samples { arrange_well, item, outwit, sample_taste, season_of }
 import ./items { Item }
+import ./forage
 import ./taste
 
-fn final_stay(seed: Int, play: fn(edit Season)) -> Int {
-  var played = Season(seed)
+fn last_stay(played: Season) -> Stay { stay_after(played, played.nights.size) }
+
+fn final_stay(take played: Season, play: fn(edit Season)) -> Int {
   while not played.is_over() {
     play(edit played)
     played.end_day()
   }
 
-  seconds_stayed(played, played.nights[played.nights.size - 1])
+  last_stay(played).seconds()
 }
 
 // This player fills the first empty spots, and replaces what has wilted, but learns nothing.
@@ -22,15 +24,21 @@ fn arrange_blindly(edit played: Season) {
   }
 }
 
-test "she chooses a bird whose helper knows his taste" {
+test "she chooses a bird whose helper knows his taste and keeps him busy" {
+  expect final_stay(Season(each(0..8)), it => outwit(edit it)) >= 400
+}
+
+test "in a season with no wishes, knowing his taste is enough" {
   seed = each(0..8)
-  expect final_stay(seed, it => arrange_well(edit it)) >= seconds_to_win
+  finds = forage.storm_litter(seed) + forage.basketful(seed, 1)
+  old_season = Season.starting_with(seed, Season(seed).taste, none, finds)
+  expect final_stay(old_season, it => arrange_well(edit it)) >= 300
 }
 
 test "she isn't won by doing nothing, or by just filling the stage" {
   seed = each(0..8)
-  expect final_stay(seed, _ => {}) < seconds_to_win
-  expect final_stay(seed, it => arrange_blindly(edit it)) < seconds_to_win
+  expect final_stay(Season(seed), _ => {}) < 400
+  expect final_stay(Season(seed), it => arrange_blindly(edit it)) < 400
 }
 
 // Three full rows and the two back spots at the far left earn 260, and their 31 pairs 31 more.
@@ -41,7 +49,7 @@ fn ending_with(feathers: Int) -> Season {
     (spot, item(bulk, color, if spot < feathers { :feather } else { :shell }))
   })
 
-  var played = season_of(layout)
+  var played = season_of(layout, wishes: none)
   while not played.is_over() {
     expect not is_won(played)
     played.end_day()
@@ -50,9 +58,9 @@ fn ending_with(feathers: Int) -> Season {
   played
 }
 
-test "exactly five minutes wins her, but only at the last dawn" {
+test "with no wishes, exactly five minutes wins her, but only at the last dawn" {
   won = ending_with(3)
-  expect seconds_stayed(won, won.nights[8]) == 300 and is_won(won)
+  expect last_stay(won).seconds() == 300 and is_won(won)
   expect not is_won(ending_with(2))
 }
 
@@ -60,5 +68,5 @@ test "a stage that's worse than a bare one holds her for no time, and never for 
   var played = season_of(List.filled_by(4, spot => (Place(spot), item(:small, :green, :cap))))
   played.end_day()
   expect sample_taste.score(played.nights[0].dawn()) == -12
-  expect seconds_stayed(played, played.nights[0]) == 0
+  expect last_stay(played).seconds() == 0
 }
