@@ -48,3 +48,12 @@ test "the next bird after an old season has wishes, and takes 400 seconds" {
   tab.reload()
   expect tab.is_visible("It takes a visit of 6 min 40 s on day 10 to win her.")
 }
+
+test "he may trade on an old season's remaining nights" {
+  tab = open_save(on_day_6)
+  expect tab.is_visible("He agrees")
+  sleep_on_it(tab)
+  expect tab.texts(css(".report li")) == [
+    "He traded the large yellow shell in far left row 1 with the small blue feather in far right row 4.",
+  ]
+}

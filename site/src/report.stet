@@ -44,7 +44,9 @@ pub view Corrections(night: Night) {
   <ol class="corrections">
     for i, move in night.moves key i {
       <li>
-        <Thumbnail look={move.item.look} is_wilted={move.item.is_wilted()}/>
+        for leg in move.legs() key leg.from {
+          <Thumbnail look={leg.item.look} is_wilted={leg.item.is_wilted()}/>
+        }
         <span>{wording.move_sentence(move)}</span>
       </li>
     }

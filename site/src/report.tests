@@ -87,6 +87,24 @@ test "a step within one wedge and row is reported as a nudge" {
     == ["He nudged the small blue bottle cap along far left row 1."]
 }
 
+test "a trade has one sentence, which names the earlier spot first, and is tallied for both objects" {
+  tab = open_with([(0, item(:large, :yellow, :shell)), (31, item(:small, :blue, :shell))])
+  sleep_on_it(tab)
+  expect tab.texts(css(".report li")) == [
+    "He traded the large yellow shell in far left row 1 with the small blue shell in far right row 4.",
+  ]
+  expect tab.is_visible("He has one small note") and tab.is_visible("She stayed 20 s")
+  expect tab.texts(css(".tally")).join("") == "||||"
+  for box in [
+    "blue goes far left",
+    "yellow goes far right",
+    "small goes in row 1",
+    "large goes in row 4",
+  ] {
+    expect tab.texts(box) == ["|"]
+  }
+}
+
 test "a track runs from where the object was to where it is now" {
   tab = open_with([(7, item(:large, :blue, :shell))])
   sleep_on_it(tab)

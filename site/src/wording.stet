@@ -23,6 +23,10 @@ pub fn move_sentence(move: Move) -> Text {
   name = move.item.name()
   to = move.to else return "He threw the {name} on his heap."
   from = Spot.of(move.from) else return "He took the {name} from the gift leaf to {spot_name(to)}."
+  if move.partner is some(other) {
+    return "He traded the {name} in {spot_name(from)} with the {other.name()} in {spot_name(to)}."
+  }
+
   if spot_name(from) == spot_name(to) { return "He nudged the {name} along {spot_name(to)}." }
   "He moved the {name} from {spot_name(from)} to {spot_name(to)}."
 }

@@ -19,9 +19,9 @@ pub fn Guess.is_right(self, taste: Taste) -> Bool {
   }
 }
 
-// Counts the times that he has been seen to do what the guess says.
+// Counts the times that he has been seen to do what the guess says. Both objects of a trade count.
 pub fn Guess.sightings(self, nights: [Night]) -> Int {
-  nights.sum(night => night.moves.count(move => @is_borne_out_by(move)))
+  nights.sum(night => night.moves.flat_map(move => move.legs()).count(leg => @is_borne_out_by(leg)))
 }
 
 // A wilted object goes to the heap whatever its color, so that's no evidence.

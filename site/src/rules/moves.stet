@@ -4,18 +4,44 @@ import ./items { Item }
 import ./places { Place, Spot, basket_start, stage_size }
 import ./taste { Taste }
 
-// He carries an object to an empty spot on the stage, or if `to` is none, to his heap.
-pub data Move { item: Item, from: Place, to: Spot? }
+// He carries an object to an empty spot on the stage, or if `to` is none, to his heap. In a trade,
+// `partner` is the object that was at `to`, which is the later of the two spots.
+pub data Move { item: Item, from: Place, to: Spot?, partner: Item? = none }
 
 pub fn Move.is_possible(self, ground: Ground) -> Bool {
   // He can take anything from the stage's 32 spots or the leaf's two, and nothing from the basket.
-  claim result
-    == (@from < 34
-      and ground.at(@from) == @item
-      and (@to is not some(spot) or ground.at(spot) is none))
+  claim if @partner is none {
+    result
+      == (@from < 34
+        and ground.at(@from) == @item
+        and (@to is not some(spot) or ground.at(spot) is none))
+  }
 
-  is_free = if @to is some(spot) { ground.at(spot) is none } else { true }
-  @from < basket_start and ground.at(@from) == @item and is_free
+  // Both objects of a trade are on the stage.
+  claim if @partner is some(other) {
+    result
+      == (@to is some(spot)
+        and @from < spot < 32
+        and ground.at(@from) == @item
+        and ground.at(spot) == other)
+  }
+
+  if @from >= basket_start or ground.at(@from) != @item { return false }
+  spot = @to else return @partner is none
+  ground.at(spot) == @partner and (@partner is none or @from < spot)
+}
+
+// He only trades objects that are both fresh and of colors that he likes.
+pub spec fn Move.is_open_to(self, taste: Taste, ground: Ground) -> Bool {
+  @is_possible(ground)
+    and (@partner is not some(other) or not (taste.dislikes(@item) or taste.dislikes(other)))
+}
+
+// Returns the journey of each object that this moves, as a move of its own.
+pub fn Move.legs(self) -> List<Move> {
+  there = Move { ..self, partner: none }
+  (some(other), some(spot)) = (@partner, @to) else return [there]
+  [there, Move { item: other, from: spot, to: Spot(@from) }]
 }
 
 pub fn Move.throws_out(self, id: Int) -> Bool { @to is none and @item.id == id }
@@ -32,7 +58,13 @@ pub fn Move.applied_to(self, ground: Ground) -> Ground {
   claim if @is_possible(ground) {
     every place: Place {
       result.at(place)
-        == if place == @from { none } else if @to == place { some(@item) } else { ground.at(place) }
+        == if place == @from {
+          @partner
+        } else if @to == place {
+          some(@item)
+        } else {
+          ground.at(place)
+        }
     }
   }
 
@@ -50,17 +82,18 @@ pub fn Move.turns(self, before: Ground, after: Ground) -> Bool {
 }
 
 // Returns the move that improves the ground most, or none if no move would improve it. Of moves
-// that are equally good, he makes the first that he thinks of.
+// that are equally good, he makes the first that he thinks of, and he thinks of trades last.
 pub fn best_move(taste: Taste, ground: Ground) -> Move? {
   claim if result is some(move) {
-    move.is_possible(ground) and taste.score(move.applied_to(ground)) > taste.score(ground)
+    move.is_open_to(taste, ground) and taste.score(move.applied_to(ground)) > taste.score(ground)
   }
 
   claim if result is some(move) and move.to is none { taste.dislikes(move.item) }
   claim if result is some(move) { is_unbeaten(taste, ground, move) }
   claim if result is none { is_content(taste, ground) }
 
-  best = try possible_moves(ground).max_by(move => taste.score(move.applied_to(ground)))
+  choices = carries(ground) + trades(taste, ground)
+  best = try choices.max_by(move => taste.score(move.applied_to(ground)))
   proof if best.to is none and not taste.dislikes(best.item) {
     keeps_what_he_likes(taste, ground, best)
   }
@@ -71,7 +104,7 @@ pub fn best_move(taste: Taste, ground: Ground) -> Move? {
 // No other move would do more for the ground.
 pub spec fn is_unbeaten(taste: Taste, ground: Ground, move: Move) -> Bool {
   every other: Move {
-    if other.is_possible(ground) {
+    if other.is_open_to(taste, ground) {
       taste.score(other.applied_to(ground)) <= taste.score(move.applied_to(ground))
     }
   }
@@ -80,12 +113,16 @@ pub spec fn is_unbeaten(taste: Taste, ground: Ground, move: Move) -> Bool {
 // No move at all would improve the ground.
 pub spec fn is_content(taste: Taste, ground: Ground) -> Bool {
   every move: Move {
-    if move.is_possible(ground) { taste.score(move.applied_to(ground)) <= taste.score(ground) }
+    if move.is_open_to(taste, ground) {
+      taste.score(move.applied_to(ground)) <= taste.score(ground)
+    }
   }
 }
 
-fn possible_moves(ground: Ground) -> List<Move> {
-  claim every move: Move { result.has(move) == move.is_possible(ground) }
+fn carries(ground: Ground) -> List<Move> {
+  claim every move: Move {
+    result.has(move) == (move.partner is none and move.is_possible(ground))
+  }
 
   var moves = List<Move>()
   for from in 0..basket_start {
@@ -93,6 +130,24 @@ fn possible_moves(ground: Ground) -> List<Move> {
     moves.push(Move { item, from, to: none })
     for to in 0..stage_size {
       if ground.at(to) is none { moves.push(Move { item, from, to }) }
+    }
+  }
+
+  moves
+}
+
+fn trades(taste: Taste, ground: Ground) -> List<Move> {
+  claim every move: Move {
+    result.has(move) == (move.partner is not none and move.is_open_to(taste, ground))
+  }
+
+  var moves = List<Move>()
+  for from in 0..stage_size {
+    item = ground.at(from) else continue
+    if taste.dislikes(item) { continue }
+    for to in from + 1..stage_size {
+      partner = ground.at(to) else continue
+      if not taste.dislikes(partner) { moves.push(Move { item, from, to, partner }) }
     }
   }
 

@@ -33,6 +33,7 @@ pub fn Night.only_improves(self, taste: Taste) -> Bool {
 
 pub fn tidy(taste: Taste, dusk: Ground) -> Night {
   claim result.dusk() == dusk and result.only_improves(taste)
+  claim every i, move in result.moves { move.is_open_to(taste, result.grounds[i]) }
   claim every i, move in result.moves { is_unbeaten(taste, result.grounds[i], move) }
 
   // He makes three moves, and only stops early when he can find nothing to improve.
