@@ -87,8 +87,32 @@ test "a step within one wedge and row is reported as a nudge" {
     == ["He nudged the small blue bottle cap along far left row 1."]
 }
 
+fn open_trade() -> BrowserTab {
+  open_with([(0, item(:large, :yellow, :shell)), (31, item(:small, :blue, :shell))])
+}
+
+test "a trade is acted out, with both objects moving as he carries the first" {
+  tab = open_trade()
+  tab.click("Let night fall")
+  wait(1s)
+  expect name_at(tab, 0) == "large yellow shell" and name_at(tab, 31) == "small blue shell"
+  wait(1s)
+  expect name_at(tab, 31) == "large yellow shell" and name_at(tab, 0) == "small blue shell"
+  expect tab.count(css(".night .facing.right")) == 1 and tab.count(css(".discarded")) == 0
+}
+
+test "a trade's track has one number and an arrow to each spot, until either is changed" {
+  tab = open_trade()
+  sleep_on_it(tab)
+  expect tab.texts(css(".trail")) == ["1"] and tab.count(css(".trail .arrow")) == 2
+  expect distance(tab, css(".track + .arrow"), place(0)) < 45.0
+  expect distance(tab, css(".arrow + .arrow"), place(31)) < 45.0
+  carry(tab, 34, each(0, 31))
+  expect tab.count(css(".trail")) == 0
+}
+
 test "a trade has one sentence, which names the earlier spot first, and is tallied for both objects" {
-  tab = open_with([(0, item(:large, :yellow, :shell)), (31, item(:small, :blue, :shell))])
+  tab = open_trade()
   sleep_on_it(tab)
   expect tab.texts(css(".report li")) == [
     "He traded the large yellow shell in far left row 1 with the small blue shell in far right row 4.",
