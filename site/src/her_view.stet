@@ -58,16 +58,16 @@ view Forest() {
     />
   }
   <path d={leaves(6, 130, -20.0, 50.0, 64.0)} fill="#3d6236" opacity="0.85"/>
-  <rect y="250" width={width} height="470" fill="#454022"/>
-  <path d={leaves(7, 260, 225.0, 300.0, 46.0)} fill="#2f4c2b"/>
+  <rect y="220" width={width} height="500" fill="#454022"/>
+  <path d={leaves(7, 260, 195.0, 270.0, 46.0)} fill="#2f4c2b"/>
   <path
     d={fern(90.0, 330.0, 0.2, 260.0, 0.8) + fern(880.0, 330.0, -0.2, 270.0, -0.8)}
     fill="#4f8546"
   />
-  <ellipse cx="480" cy="640" rx="680" ry="378" fill="#6a5433"/>
-  <ellipse cx="480" cy="640" rx="660" ry="366" fill="#9b7c50"/>
-  <path d={leaves(8, 420, 350.0, height, 44.0, fullness: 0.05)} fill="#c4a56e" opacity="0.6"/>
-  <path d={leaves(9, 300, 350.0, height, 44.0, fullness: 0.05)} fill="#75593a" opacity="0.6"/>
+  <ellipse cx="480" cy="640" rx="680" ry="408" fill="#6a5433"/>
+  <ellipse cx="480" cy="640" rx="660" ry="396" fill="#9b7c50"/>
+  <path d={leaves(8, 420, 320.0, height, 44.0, fullness: 0.05)} fill="#c4a56e" opacity="0.6"/>
+  <path d={leaves(9, 300, 320.0, height, 44.0, fullness: 0.05)} fill="#75593a" opacity="0.6"/>
   for spot in 0..stage_size {
     at = perspective.point_of(spot)
     <ellipse cx={at.x} cy={at.y} rx="10" ry="4" fill="#2c1c0a" opacity="0.2"/>
@@ -76,7 +76,7 @@ view Forest() {
 
 // He dances behind the back row, and bows toward the object that he's proudest of.
 view Dancer(x: F64) {
-  <g transform="translate({x} 132) scale({if x > 480.0 { -1.6 } else { 1.6 }} 1.6)">
+  <g transform="translate({x} 102) scale({if x > 480.0 { -1.6 } else { 1.6 }} 1.6)">
     <Bird plumage={:satin} is_dancing={true}/>
   </g>
 }
@@ -84,7 +84,7 @@ view Dancer(x: F64) {
 view Seen(sight: Sight, is_shown_off: Bool) {
   <g
     class="sight"
-    transform="translate({sight.at.shifted(0.0, -0.5 * sight.radius).pair()}) scale({(sight.radius / 10.0).to_fixed(2)})"
+    transform="translate({sight.center().pair()}) scale({(sight.radius / 10.0).to_fixed(2)})"
   >
     if is_shown_off { <circle class="halo" r="13"/> }
     <ItemArt item={sight.item}/>

@@ -16,7 +16,7 @@ test "she sees only the stage, back row first, with far things smaller" {
   expect tab.attribute(css(".sight:has(.tint-blue)"), "transform")
     == "translate(137.0 579.8) scale(8.64)"
   expect tab.attribute(css(".sight:has(.tint-yellow):has(+ .sight)"), "transform")
-    == "translate(770.5 348.2) scale(1.90)"
+    == "translate(770.5 318.2) scale(1.90)"
   expect tab.texts(css(".caption span")) == [
     "From here the biggest thing looks 4.5 times as wide as the smallest.",
     "Of all of it, he's proudest of the small yellow feather.",

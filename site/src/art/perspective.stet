@@ -9,6 +9,9 @@ const horizon = 96.0
 const eye_height = 500.0
 const magnification = 2.7
 
+// The stage banks up at the back, so that the last row shows over the one before it.
+const bank_height = 30.0
+
 // Every slope that a bird can have keeps the spread under this.
 pub const even_spread = 1.35
 
@@ -20,6 +23,8 @@ table distance_to(row: Row) -> F64 {
 }
 
 pub data Sight { key id: Int, item: Item, spot: Spot, at: Point, radius: F64 }
+
+pub fn Sight.center(self) -> Point { @at.shifted(0.0, -0.5 * @radius) }
 
 // Returns what she sees, from the back row to the front, which is the order to paint it in.
 pub fn sights(ground: Ground) -> List<Sight> {
@@ -35,9 +40,10 @@ pub fn sights(ground: Ground) -> List<Sight> {
 
 pub fn point_of(spot: Spot) -> Point {
   (row, across) = (places.row_of(spot), F64(places.column_of(spot)) - 3.5)
+  rise = if row == places.row_count - 1 { bank_height } else { 0.0 }
   Point {
     x: plan.width / 2.0 + across * (98.0 - 5.0 * F64(row)),
-    y: horizon + eye_height / distance_to(row) + 2.2 * across * across,
+    y: horizon + eye_height / distance_to(row) + 2.2 * across * across - rise,
   }
 }
 
