@@ -40,6 +40,7 @@ pub live current = @playing?.evening else @known.season
 pub live ground = @playing?.ground() else @current.ground
 pub live heap = @playing?.heap() else @current.heap
 pub live pose = @playing?.pose() else at_rest
+pub live wish = @current.wish_on(@current.day())
 
 pub live guesses = @known.guesses
 pub live can_arrange = not @is_night and not @current.is_over()

@@ -4,20 +4,23 @@ import ./art/foliage { Wall, fern, leaves, twigs }
 import ./art/item_art { ItemArt }
 import ./art/perspective { Sight, even_spread }
 import ./art/plan { Point, height, width }
+import ./art/wish_art { WishMark }
 import ./game
 import ./rules/places { stage_size }
+import ./wording { wish_name }
 
 pub view HerView() {
   live seen = perspective.sights(game.ground)
   live pride = game.current.taste.pride(game.ground)
   live shown_off = @seen.first_where(sight => sight.spot == @pride)
+  live wish_words = game.wish.map(wish => ". She wishes for {wish_name(wish)}.") else ""
 
   <div class="frame">
     <svg
       class="scene"
       viewBox="0 0 {width} {height}"
       role="img"
-      aria-label="The stage, seen from the avenue"
+      aria-label="The stage, seen from the avenue{@wish_words}"
     >
       <Forest/>
       <Dancer x={(@shown_off?.at.x else 480.0).clamp(270.0, 690.0)}/>
@@ -26,6 +29,7 @@ pub view HerView() {
       }
       <NearWall seed={30} side={-1.0}/>
       <NearWall seed={40} side={1.0}/>
+      <WishedSpot/>
     </svg>
     <p class="caption">
       <span>{evenness(@seen)}</span>
@@ -89,6 +93,18 @@ view Seen(sight: Sight, is_shown_off: Bool) {
     if is_shown_off { <circle class="halo" r="13"/> }
     <ItemArt item={sight.item}/>
   </g>
+}
+
+// The ring goes around whatever is in the spot.
+view WishedSpot() {
+  wish = game.wish else return
+  bulk = game.ground.at(wish.spot)?.look.bulk else :small
+
+  <WishMark
+    color={wish.color}
+    at={perspective.center_of(wish.spot, bulk)}
+    radius={perspective.radius_of(wish.spot, bulk) + 10.0}
+  />
 }
 
 view NearWall(seed: Int, side: F64) {

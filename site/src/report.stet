@@ -3,6 +3,8 @@ import ./art/item_art { Thumbnail }
 import ./game
 import ./rules/night { Night, moves_per_night }
 import ./rules/season { last_day }
+import ./rules/wishes { first_wish_day }
+import ./wishing { TodaysWish }
 import ./wording
 
 pub view Report() {
@@ -17,6 +19,7 @@ pub view Report() {
     } else {
       <Welcome/>
     }
+    <TodaysWish/>
   </section>
 }
 
@@ -28,6 +31,7 @@ view Welcome() {
   </p>
   <p>
     "But each night he makes up to {moves_per_night} corrections. Lay something out, and see what he undoes."
+    if game.current.has_wishes() { " From day {first_wish_day} she'll have wishes of her own." }
   </p>
 }
 

@@ -4,6 +4,7 @@ import ./art/bird_art { Bird }
 import ./art/item_art { ItemArt }
 import ./art/plan { Point }
 import ./art/scenery { Clearing }
+import ./art/wish_art { WishMark }
 import ./chalk { Chalk }
 import ./ending { Bride }
 import ./game
@@ -37,6 +38,7 @@ pub view Stage() {
       <rect class="darkness" width={plan.width} height={plan.height}/>
       <Fireflies/>
       for piece in pieces_of(game.ground, game.heap) { <Lying piece={piece}/> }
+      if game.wish is some(wish) { <WishMark color={wish.color} at={plan.point_of(wish.spot)} radius={40.0}/> }
       if not game.is_night {
         <g class="trails"><Trails/></g>
         <Onlookers/>
@@ -82,7 +84,7 @@ view Places() {
       transform="translate({plan.point_of(place).pair()})"
       role="button"
       tabindex={if place == @tab_stop { 0 } else { -1 }}
-      aria-label={wording.place_label(game.ground, place)}
+      aria-label={wording.place_label(game.ground, place, game.wish)}
       aria-pressed={hand.held == place}
       on.click={
         // A screen reader's click has no position, so the picture's own handler won't do.

@@ -3,20 +3,26 @@ import ./rules/ground { Ground }
 import ./rules/moves { Move }
 import ./rules/night { Night }
 import ./rules/places { Place, Spot, basket_start, stage_size }
+import ./rules/wishes { Wish }
 
 pub fn spot_name(spot: Spot) -> Text {
   "{places.wedge_of(spot).label} row {places.row_of(spot) + 1}"
 }
 
+fn full_spot_name(spot: Spot) -> Text { "{spot_name(spot)}, spot {places.column_of(spot) % 2 + 1}" }
+
+pub fn wish_name(wish: Wish) -> Text { "{wish.color.name} in {full_spot_name(wish.spot)}" }
+
 // Names a place and what's in it, for a screen reader. No two places have the same name.
-pub fn place_label(ground: Ground, place: Place) -> Text {
+pub fn place_label(ground: Ground, place: Place, wish: Wish?) -> Text {
   name = match places.zone_of(place) {
-    :stage => "Stage {spot_name(place)}, spot {places.column_of(place) % 2 + 1}"
+    :stage => "Stage {full_spot_name(place)}"
     :leaf => "Gift leaf {place - stage_size + 1}"
     :basket => "Basket {place - basket_start + 1}"
   }
 
-  "{name}: {ground.at(place)?.name() else "empty"}"
+  note = if wish is some(hers) and hers.spot == place { ", where she wishes for {hers.color.name}" } else { "" }
+  "{name}{note}: {ground.at(place)?.name() else "empty"}"
 }
 
 pub fn move_sentence(move: Move) -> Text {

@@ -1,7 +1,7 @@
 // How the stage looks from inside the avenue, where distance makes things smaller. If the objects
 // grow with distance, they all seem about the same size from there.
 import ../rules/ground { Ground }
-import ../rules/items { Item }
+import ../rules/items { Bulk, Item }
 import ../rules/places { Row, Spot, stage_size }
 import ./plan { Point }
 
@@ -24,14 +24,21 @@ table distance_to(row: Row) -> F64 {
 
 pub data Sight { key id: Int, item: Item, spot: Spot, at: Point, radius: F64 }
 
-pub fn Sight.center(self) -> Point { @at.shifted(0.0, -0.5 * @radius) }
+pub fn Sight.center(self) -> Point { center_of(@spot, @item.look.bulk) }
+
+// An object stands on its spot, so its middle is a little above it.
+pub fn center_of(spot: Spot, bulk: Bulk) -> Point { point_of(spot).shifted(0.0, -0.5 * radius_of(spot, bulk)) }
+
+pub fn radius_of(spot: Spot, bulk: Bulk) -> F64 {
+  magnification * plan.radius_of(bulk) / distance_to(places.row_of(spot))
+}
 
 // Returns what she sees, from the back row to the front, which is the order to paint it in.
 pub fn sights(ground: Ground) -> List<Sight> {
   var seen = List<Sight>()
   for spot in reverse 0..stage_size {
     item = ground.at(spot) else continue
-    radius = magnification * plan.radius_of(item.look.bulk) / distance_to(places.row_of(spot))
+    radius = radius_of(spot, item.look.bulk)
     seen.push(Sight { id: item.id, item, spot, at: point_of(spot), radius })
   }
 

@@ -1,4 +1,5 @@
 // Objects, grounds and a taste for the tests to share.
+import json
 import ./forage { Find }
 import ./ground { Ground }
 import ./items { Bulk, Color, Item, Kind, Look }
@@ -57,6 +58,17 @@ pub fn on_day(day: Int, seed: Int) -> Season {
   while season.day() < day { season.end_day() }
 
   season
+}
+
+// Returns the morning of her first wish, with only these objects. No play could lead to every such
+// morning, so this edits a save.
+pub fn day_5_with(layout: [(Place, Item)]) -> Season {
+  // These finds use up the ids that ground_of gives out, as a save's rules require.
+  var season = season_of(List.filled(place_count, (Place(34), item(:small, :blue, :cap))))
+  for _ in 1..5 { season.end_day() }
+
+  saved = json.encode(season).replace(json.encode(season.ground), json.encode(ground_of(layout)))
+  json.try_decode<Season>(saved) else panic("the edited save was refused")
 }
 
 // A player who knows his taste keeps making the best change, until none helps.

@@ -1,0 +1,26 @@
+// Her wishes, in words.
+import ./art/wish_art { WishIcon }
+import ./game
+import ./rules/night { moves_per_night }
+import ./rules/visitor { seconds_per_wish }
+import ./rules/wishes { first_wish_day, wish_count }
+import ./wording { duration, wish_name }
+
+// This doesn't look at the stage, so it can't foretell whether the wish will last the night.
+pub view TodaysWish() {
+  wish = game.wish else return
+
+  <div class="wish">
+    <h3><WishIcon color={wish.color}/>"She wishes for {wish_name(wish)}."</h3>
+    if game.current.day() == first_wish_day {
+      <p>
+        "She'll make {wish_count} wishes, one a day. If the spot holds something fresh of that color at the next dawn, "
+        "she stays {duration(seconds_per_wish)} longer on that visit and every later one."
+      </p>
+      <p>
+        "He ignores her wishes, but he has only {moves_per_night} moves a night. "
+        "Could you keep him busy with things that bother him more?"
+      </p>
+    }
+  </div>
+}
