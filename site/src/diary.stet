@@ -5,6 +5,7 @@ import ./game
 import ./report { Corrections }
 import ./rules/night { Night }
 import ./rules/visitor { stay_after }
+import ./wishing { WishOutcome }
 import ./wording { duration }
 
 pub view Diary() {
@@ -42,6 +43,7 @@ view Entry(number: Int, night: Night) {
     <div>
       <h3>"Night {number}"</h3>
       <Corrections night={night}/>
+      <WishOutcome day={number}/>
     </div>
     <Miniature
       display={night.dawn().display()}

@@ -4,7 +4,7 @@ import ./game
 import ./rules/night { Night, moves_per_night }
 import ./rules/season { last_day }
 import ./rules/wishes { first_wish_day }
-import ./wishing { TodaysWish }
+import ./wishing { TodaysWish, WishOutcome }
 import ./wording
 
 pub view Report() {
@@ -15,6 +15,7 @@ pub view Report() {
     } else if game.current.nights.last() is some(night) {
       <h2>{wording.verdict(night)}</h2>
       <Corrections night={night}/>
+      <WishOutcome day={game.current.day() - 1}/>
       <Company/>
     } else {
       <Welcome/>

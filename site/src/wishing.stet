@@ -24,3 +24,16 @@ pub view TodaysWish() {
     }
   </div>
 }
+
+// What came of the wish that she made on this day, once its night has passed.
+pub view WishOutcome(day: Int) {
+  wish = game.current.wish_on(day) else return
+  night = game.current.nights.get(day - 1) else return
+
+  <p class="wish-outcome">
+    "Her wish for {wish_name(wish)}, was "
+    if game.current.is_granted(day) { <strong>"granted"</strong> } else { "missed" }
+    "."
+    if wish.undone_by(night) is some(number) { " He undid it with move {number}." }
+  </p>
+}

@@ -1,8 +1,8 @@
 import test_tabs { BrowserTab, css, wait }
-import ./browsing { distance, open_season, open_with, place, sleep_on_it }
+import ./browsing { distance, name_at, open_season, open_with, place, sleep_on_it }
 import ./rules/items { Item }
 import ./rules/places { Place }
-import ./rules/samples { corner, day_5_with, item, on_day, season_of, three_greens }
+import ./rules/samples { corner, day_5_with, item, on_day, sample_wishes, season_of, three_greens }
 
 with test_tabs
 
@@ -59,4 +59,68 @@ test "the page says the same whether or not the wish will last the night" {
   red = item(:large, :red, :shell)
   doomed = open_day_5(red, []).screen()
   expect open_day_5(red, three_greens()).screen().replace("small green shell", "empty") == doomed
+}
+
+const red_granted = "Her wish for red in far right row 4, spot 2, was granted."
+const red_missed = "Her wish for red in far right row 4, spot 2, was missed."
+
+// Returns what the morning says of yesterday's wish, and of her stay.
+fn news(tab: BrowserTab) -> List<Text> { tab.texts(css(".report .wish-outcome, .courtship h2")) }
+
+test "with nothing else to do, he undoes her wish" {
+  tab = open_day_5(item(:large, :red, :shell), [])
+  sleep_on_it(tab)
+  expect tab.texts(css(".report li"))
+    == ["He moved the large red shell from far right row 4 to right row 4."]
+  expect news(tab) == ["{red_missed} He undid it with move 1.", "She stayed 10 s"]
+  tab.click("Diary")
+  expect tab.texts(css(".entry .wish-outcome")) == ["{red_missed} He undid it with move 1."]
+}
+
+test "a wish is granted while he's busy, and still counts after he has moved its object" {
+  tab = open_day_5(item(:large, :red, :shell), three_greens())
+  sleep_on_it(tab)
+  expect news(tab) == [red_granted, "She stayed 25 s"] and tab.count(css(".discarded")) == 3
+  tab.click("Young males")
+  expect tab.count(css(".pip figure:nth-of-type(2) [data-spot='31'] .tint-red")) == 1
+
+  sleep_on_it(tab)
+  blue_missed = "Her wish for blue in right row 1, spot 1, was missed."
+  expect name_at(tab, 28) == "large red shell" and news(tab) == [blue_missed, "She stayed 30 s"]
+  tab.reload()
+  tab.click("Diary")
+  expect tab.texts(css(".entry .wish-outcome")) == [blue_missed, red_granted]
+  expect tab.texts(css(".entry:has(.wish-outcome) h3")) == ["Night 6", "Night 5"]
+}
+
+fn open_green_wish() -> BrowserTab {
+  var wishes = sample_wishes
+  wishes[0].color = :green
+  open_season(
+    day_5_with([(Place(corner), item(:large, :green, :shell))] + three_greens(), wishes: wishes)
+  )
+}
+
+test "a wish for the color that he can't stand is granted, and its cost still counts" {
+  tab = open_green_wish()
+  sleep_on_it(tab)
+  expect news(tab)
+    == ["Her wish for green in far right row 4, spot 2, was granted.", "She stayed 8 s"]
+}
+
+test "a flower that wilts in the morning grants her wish, and one that had wilted at dusk doesn't" {
+  (nights_out, outcome, seconds) = each((2, red_granted, 25), (3, red_missed, 0))
+  tab = open_day_5(item(:large, :red, :flower, nights_out: nights_out), three_greens())
+  sleep_on_it(tab)
+  expect news(tab) == [outcome, "She stayed {seconds} s"]
+  expect name_at(tab, corner) == "wilted large red flower"
+}
+
+test "the last dawn reports the last wish" {
+  var evening = season_of([])
+  for _ in 1..9 { evening.end_day() }
+
+  tab = open_season(evening)
+  sleep_on_it(tab)
+  expect news(tab)[0] == "Her wish for yellow in right row 4, spot 1, was missed."
 }

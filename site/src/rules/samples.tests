@@ -62,9 +62,9 @@ pub fn on_day(day: Int, seed: Int) -> Season {
 
 // Returns the morning of her first wish, with only these objects. No play could lead to every such
 // morning, so this edits a save.
-pub fn day_5_with(layout: [(Place, Item)]) -> Season {
+pub fn day_5_with(layout: [(Place, Item)], wishes: [Wish; 5] = sample_wishes) -> Season {
   // These finds use up the ids that ground_of gives out, as a save's rules require.
-  var season = season_of(List.filled(place_count, (Place(34), item(:small, :blue, :cap))))
+  var season = season_of(List.filled(place_count, (Place(34), item(:small, :blue, :cap))), wishes: wishes)
   for _ in 1..5 { season.end_day() }
 
   saved = json.encode(season).replace(json.encode(season.ground), json.encode(ground_of(layout)))
