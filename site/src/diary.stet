@@ -6,7 +6,7 @@ import ./report { Corrections }
 import ./rules/night { Night }
 import ./rules/visitor { stay_after }
 import ./wishing { WishOutcome }
-import ./wording { duration }
+import ./wording { stay_length }
 
 pub view Diary() {
   <div class="diary">
@@ -47,7 +47,7 @@ view Entry(number: Int, night: Night) {
     </div>
     <Miniature
       display={night.dawn().display()}
-      caption="At dawn she stayed {duration(stay_after(game.current, number).seconds())}"
+      caption="At dawn she stayed {stay_length(stay_after(game.current, number))}"
     />
   </section>
 }

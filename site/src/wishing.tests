@@ -87,10 +87,28 @@ test "a wish is granted while he's busy, and still counts after he has moved its
   sleep_on_it(tab)
   blue_missed = "Her wish for blue in right row 1, spot 1, was missed."
   expect name_at(tab, 28) == "large red shell" and news(tab) == [blue_missed, "She stayed 30 s"]
+  expect tab.texts(css(".share")) == ["20 s of it for 1 wish."]
   tab.reload()
   tab.click("Diary")
   expect tab.texts(css(".entry .wish-outcome")) == [blue_missed, red_granted]
   expect tab.texts(css(".entry:has(.wish-outcome) h3")) == ["Night 6", "Night 5"]
+}
+
+test "the chart and the diary show how much of each stay came from wishes" {
+  tab = open_day_5(item(:large, :red, :shell), three_greens())
+  for _ in 0..2 { sleep_on_it(tab) }
+
+  expect [4, 5, 6].map(
+    nth => tab.attribute(css(".courtship li:nth-child({nth})"), "aria-label") else ""
+  ) == ["Day 5: 0 s", "Day 6: 25 s, 20 s of it for 1 wish", "Day 7: 30 s, 20 s of it for 1 wish"]
+  expect tab.count(css(".wished")) == 2
+  expect (tab.attribute(css("li:nth-child(5) .wished"), "style") else "").contains("80%")
+  tab.click("Diary")
+  expect tab.texts(css(".entry figcaption"))[..3] == [
+    "At dawn she stayed 30 s, 20 s of it for 1 wish",
+    "At dawn she stayed 25 s, 20 s of it for 1 wish",
+    "At dawn she stayed 0 s",
+  ]
 }
 
 fn open_green_wish() -> BrowserTab {
@@ -106,6 +124,8 @@ test "a wish for the color that he can't stand is granted, and its cost still co
   sleep_on_it(tab)
   expect news(tab)
     == ["Her wish for green in far right row 4, spot 2, was granted.", "She stayed 8 s"]
+  expect tab.texts(css(".share"))
+    == ["8 s of it for 1 wish, which earned 20 s before the stage cost 12 s."]
 }
 
 test "a flower that wilts in the morning grants her wish, and one that had wilted at dusk doesn't" {

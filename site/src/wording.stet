@@ -3,6 +3,7 @@ import ./rules/ground { Ground }
 import ./rules/moves { Move }
 import ./rules/night { Night }
 import ./rules/places { Place, Spot, basket_start, stage_size }
+import ./rules/visitor { Stay }
 import ./rules/wishes { Wish }
 
 pub fn spot_name(spot: Spot) -> Text {
@@ -44,6 +45,15 @@ pub fn verdict(night: Night) -> Str {
     1 => "He has one small note"
     else => "He disagrees"
   }
+}
+
+pub fn stay_length(stay: Stay) -> Text {
+  total = duration(stay.seconds())
+  if stay.granted == 0 { total } else { "{total}, {wish_share(stay)}" }
+}
+
+pub fn wish_share(stay: Stay) -> Text {
+  "{duration(stay.seconds_from_wishes())} of it for {stay.granted.with_noun("wish", "wishes")}"
 }
 
 pub fn duration(seconds: Int) -> Text {
