@@ -4,7 +4,8 @@ import widgets/dialog
 import ./art/bird_art { Bird }
 import ./game
 import ./rules/guesses { secret_count }
-import ./rules/visitor { is_won }
+import ./rules/visitor { is_won, stay_after }
+import ./rules/wishes { wish_count }
 
 pub view Outcome() {
   live right = game.guesses.count(guess => guess.is_right(game.current.taste))
@@ -17,7 +18,15 @@ pub view Outcome() {
       <h2>"She flies on"</h2>
       <p>"There's another bower down the gully. He blames you."</p>
     }
-    <p>"You worked out {@right} of his {secret_count} secrets. They're all in your notes now."</p>
+    if game.current.has_wishes() {
+      granted = stay_after(game.current, game.current.nights.size).granted
+      <p>"You granted {granted} of her {wish_count} wishes."</p>
+    }
+    if game.guesses.is_empty() {
+      <p>"His secrets are all in your notes now."</p>
+    } else {
+      <p>"You worked out {@right} of his {secret_count} secrets. They're all in your notes now."</p>
+    }
     <button class="primary" on.click={await start_over()}>"Help another bird"</button>
   </section>
 }

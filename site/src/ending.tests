@@ -1,7 +1,7 @@
 import json
 import test_tabs { css }
 import ./browsing { carry, name_at, open_season, open_with, sleep_on_it }
-import ./rules/samples { item, outwit, season_of }
+import ./rules/samples { day_5_with, item, outwit, season_of, three_greens }
 import ./rules/season { Season, last_day }
 
 with test_tabs
@@ -30,6 +30,7 @@ test "a well kept stage wins her, and the notebook is marked against his real ta
   expect tab.count(css(".truth")) == 0 and tab.count(css(".bride")) == 0
   sleep_on_it(tab)
   expect tab.is_visible("She stays!") and tab.count(css(".bride")) == 1
+  expect tab.is_visible("You granted 5 of her 5 wishes.")
   expect tab.is_visible("You worked out 3 of his 10 secrets. They're all in your notes now.")
   expect tab.count(css(".truth")) == 10 and tab.count(css(".mistake")) == 1
   expect tab.count(css(".truth[title='medium goes in row 3']")) == 1
@@ -56,7 +57,24 @@ test "a tab that hasn't heard of the ending can't change the notes" {
   played.end_day()
   tab.store(:local, "bowerbird", json.encode(game.Save(played)), is_heard: false)
   tab.click("blue goes far left")
-  expect tab.is_visible("You worked out 0 of his 10 secrets. They're all in your notes now.")
+  expect tab.is_visible("His secrets are all in your notes now.")
+  expect tab.count(css(".box[aria-pressed=true]")) == 0
+}
+
+test "the ending only counts his secrets for someone who has ticked a guess" {
+  has_guessed = each(false, true)
+  tab = open_season(last_evening(_ => {}))
+  if has_guessed { tab.click("red goes left") }
+  sleep_on_it(tab)
+  expect tab.has_text(css(".outcome"), "You worked out 0 of his 10 secrets.") == has_guessed
+  expect tab.is_visible("You granted 0 of her 5 wishes.")
+}
+
+test "the ending counts a wish that was granted days ago" {
+  var played = day_5_with([(31, item(:large, :red, :shell))] + three_greens())
+  while not played.is_over() { played.end_day() }
+
+  expect open_season(played).is_visible("You granted 1 of her 5 wishes.")
 }
 
 test "starting over asks first, and cuts a night short" {

@@ -38,7 +38,9 @@ pub view Stage() {
       <rect class="darkness" width={plan.width} height={plan.height}/>
       <Fireflies/>
       for piece in pieces_of(game.ground, game.heap) { <Lying piece={piece}/> }
-      if game.wish is some(wish) { <WishMark color={wish.color} at={plan.point_of(wish.spot)} radius={40.0}/> }
+      if game.wish is some(wish) {
+        <WishMark color={wish.color} at={plan.point_of(wish.spot)} radius={40.0}/>
+      }
       if not game.is_night {
         <g class="trails"><Trails/></g>
         <Onlookers/>

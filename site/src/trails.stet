@@ -12,7 +12,8 @@ pub view Trails() {
 
   for i, move in night.moves key i {
     // A track is rubbed out when the player covers its start. A trade's starts at both ends.
-    is_covered = move.legs().any(leg => game.ground.at(leg.from)?.id != night.dawn().at(leg.from)?.id)
+    is_covered =
+      move.legs().any(leg => game.ground.at(leg.from)?.id != night.dawn().at(leg.from)?.id)
     if is_covered { continue }
     if move.partner is none {
       <Trail number={i + 1} move={move} trip={trips[i]}/>
@@ -45,7 +46,10 @@ view TradeTrail(number: Int, trip: Trip) {
   bend = bend_of(trip, 110.0)
   start = step_toward(trip.from, bend, plan.radius_of(:large))
   end = step_toward(trip.to, bend, plan.radius_of(:large))
-  middle = Point { x: (start.x + 2.0 * bend.x + end.x) / 4.0, y: (start.y + 2.0 * bend.y + end.y) / 4.0 }
+  middle = Point {
+    x: (start.x + 2.0 * bend.x + end.x) / 4.0,
+    y: (start.y + 2.0 * bend.y + end.y) / 4.0,
+  }
 
   <g class="trail">
     <path class="track" d="M{start.pair()}Q{bend.pair()} {end.pair()}"/>

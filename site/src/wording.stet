@@ -22,7 +22,12 @@ pub fn place_label(ground: Ground, place: Place, wish: Wish?) -> Text {
     :basket => "Basket {place - basket_start + 1}"
   }
 
-  note = if wish is some(hers) and hers.spot == place { ", where she wishes for {hers.color.name}" } else { "" }
+  note = if wish is some(hers) and hers.spot == place {
+    ", where she wishes for {hers.color.name}"
+  } else {
+    ""
+  }
+
   "{name}{note}: {ground.at(place)?.name() else "empty"}"
 }
 

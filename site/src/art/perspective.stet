@@ -27,7 +27,9 @@ pub data Sight { key id: Int, item: Item, spot: Spot, at: Point, radius: F64 }
 pub fn Sight.center(self) -> Point { center_of(@spot, @item.look.bulk) }
 
 // An object stands on its spot, so its middle is a little above it.
-pub fn center_of(spot: Spot, bulk: Bulk) -> Point { point_of(spot).shifted(0.0, -0.5 * radius_of(spot, bulk)) }
+pub fn center_of(spot: Spot, bulk: Bulk) -> Point {
+  point_of(spot).shifted(0.0, -0.5 * radius_of(spot, bulk))
+}
 
 pub fn radius_of(spot: Spot, bulk: Bulk) -> F64 {
   magnification * plan.radius_of(bulk) / distance_to(places.row_of(spot))

@@ -64,7 +64,8 @@ pub fn on_day(day: Int, seed: Int) -> Season {
 // morning, so this edits a save.
 pub fn day_5_with(layout: [(Place, Item)], wishes: [Wish; 5] = sample_wishes) -> Season {
   // These finds use up the ids that ground_of gives out, as a save's rules require.
-  var season = season_of(List.filled(place_count, (Place(34), item(:small, :blue, :cap))), wishes: wishes)
+  var season =
+    season_of(List.filled(place_count, (Place(34), item(:small, :blue, :cap))), wishes: wishes)
   for _ in 1..5 { season.end_day() }
 
   saved = json.encode(season).replace(json.encode(season.ground), json.encode(ground_of(layout)))
