@@ -90,6 +90,7 @@ pub fn best_move(taste: Taste, ground: Ground) -> Move? {
 
   claim if result is some(move) and move.to is none { taste.dislikes(move.item) }
   claim if result is some(move) { is_unbeaten(taste, ground, move) }
+  claim if result is some(move) { waits_its_turn(taste, ground, move) }
   claim if result is none { is_content(taste, ground) }
 
   choices = carries(ground) + trades(taste, ground)
@@ -110,6 +111,24 @@ pub spec fn is_unbeaten(taste: Taste, ground: Ground, move: Move) -> Bool {
   }
 }
 
+// He only makes a trade if every move that's as good is a trade too, and none has earlier spots.
+pub spec fn waits_its_turn(taste: Taste, ground: Ground, move: Move) -> Bool {
+  move.partner is none or every other: Move {
+    if other.is_open_to(taste, ground)
+        and taste.score(other.applied_to(ground)) == taste.score(move.applied_to(ground)) {
+      other.partner is not none and rank_of(move) <= rank_of(other)
+    }
+  }
+}
+
+spec fn rank_of(trade: Move) -> Int { 32 * trade.from + (trade.to else 0) }
+
+spec fn are_in_order(listed: [Move]) -> Bool {
+  every later in 0..listed.size {
+    every earlier in 0..later { rank_of(listed[earlier]) < rank_of(listed[later]) }
+  }
+}
+
 // No move at all would improve the ground.
 pub spec fn is_content(taste: Taste, ground: Ground) -> Bool {
   every move: Move {
@@ -126,9 +145,21 @@ fn carries(ground: Ground) -> List<Move> {
 
   var moves = List<Move>()
   for from in 0..basket_start {
+    invariant every move: Move {
+      moves.has(move) == (move.partner is none and move.is_possible(ground) and move.from < from)
+    }
+
     item = ground.at(from) else continue
     moves.push(Move { item, from, to: none })
     for to in 0..stage_size {
+      invariant every move: Move {
+        moves.has(move)
+          == (move.partner is none
+            and move.is_possible(ground)
+            and (move.from < from
+              or (move.from == from and (move.to is not some(spot) or spot < to))))
+      }
+
       if ground.at(to) is none { moves.push(Move { item, from, to }) }
     }
   }
@@ -141,11 +172,29 @@ fn trades(taste: Taste, ground: Ground) -> List<Move> {
     result.has(move) == (move.partner is not none and move.is_open_to(taste, ground))
   }
 
+  claim are_in_order(result)
+
   var moves = List<Move>()
   for from in 0..stage_size {
+    invariant every move: Move {
+      moves.has(move)
+        == (move.partner is not none and move.is_open_to(taste, ground) and move.from < from)
+    }
+
+    invariant are_in_order(moves)
+
     item = ground.at(from) else continue
     if taste.dislikes(item) { continue }
     for to in from + 1..stage_size {
+      invariant every move: Move {
+        moves.has(move)
+          == (move.partner is not none
+            and move.is_open_to(taste, ground)
+            and rank_of(move) < 32 * from + to)
+      }
+
+      invariant are_in_order(moves)
+
       partner = ground.at(to) else continue
       if not taste.dislikes(partner) { moves.push(Move { item, from, to, partner }) }
     }

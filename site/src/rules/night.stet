@@ -2,7 +2,7 @@
 import json { Json }
 import ./ground { Ground }
 import ./items { Item, are_distinct }
-import ./moves { Move, best_move, is_content, is_unbeaten }
+import ./moves { Move, best_move, is_content, is_unbeaten, waits_its_turn }
 import ./taste { Taste }
 
 pub const moves_per_night = 3
@@ -35,6 +35,7 @@ pub fn tidy(taste: Taste, dusk: Ground) -> Night {
   claim result.dusk() == dusk and result.only_improves(taste)
   claim every i, move in result.moves { move.is_open_to(taste, result.grounds[i]) }
   claim every i, move in result.moves { is_unbeaten(taste, result.grounds[i], move) }
+  claim every i, move in result.moves { waits_its_turn(taste, result.grounds[i], move) }
 
   // He makes three moves, and only stops early when he can find nothing to improve.
   claim result.moves.size == 3 or (result.moves.size < 3 and is_content(taste, result.dawn()))

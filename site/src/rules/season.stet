@@ -8,7 +8,7 @@ import ./items { Item, Look, are_distinct }
 import ./night { Night, tidy }
 import ./places { Place, basket_size, basket_start }
 import ./taste { Taste, draw_taste }
-import ./wishes { Wish, draw_wishes, first_wish_day, wish_count }
+import ./wishes { Wish, are_her_own, draw_wishes, first_wish_day, wish_count }
 
 // The female makes up her mind at dawn on this day.
 pub const last_day = 10
@@ -69,7 +69,7 @@ fn display_on(day: Int, nights: [Night]) -> Display? {
 }
 
 pub fn Season.new(seed: Int) -> Season {
-  claim result.has_wishes()
+  claim result.wishes is some(all) and are_her_own(all, result.taste)
 
   // The forest has the streams from 0 up. One that he shared would give his taste away.
   var his = random.stream(seed, -1), hers = random.stream(seed, -2)

@@ -11,14 +11,17 @@ pub const wish_count = 5
 
 pub data Wish { spot: Spot, color: Color }
 
+// The spots differ, and she never asks for the color that he gives that wedge.
+pub spec fn are_her_own(wishes: [Wish; 5], taste: Taste) -> Bool {
+  every later, wish in wishes {
+    wish.color != taste.colors[wish.spot % 8 / 2]
+      and every earlier in 0..later { wishes[earlier].spot != wish.spot }
+  }
+}
+
 // Returns a wish for each day, from the first on.
 pub fn draw_wishes(edit rng: Rng, taste: Taste) -> [Wish; wish_count] {
-  claim every later in 0..5 {
-    every earlier in 0..later { result[earlier].spot != result[later].spot }
-  }
-
-  // She never asks for the color that he gives that wedge.
-  claim every wish in result { wish.color != taste.colors[wish.spot % 8 / 2] }
+  claim are_her_own(result, taste)
 
   spots = rng.sample(List<Spot>.filled_by(stage_size, spot => spot), wish_count)
   [
