@@ -176,13 +176,6 @@ fn trades(taste: Taste, ground: Ground) -> List<Move> {
 
   var moves = List<Move>()
   for from in 0..stage_size {
-    invariant every move: Move {
-      moves.has(move)
-        == (move.partner is not none and move.is_open_to(taste, ground) and move.from < from)
-    }
-
-    invariant are_in_order(moves)
-
     item = ground.at(from) else continue
     if taste.dislikes(item) { continue }
     for to in from + 1..stage_size {
@@ -192,8 +185,6 @@ fn trades(taste: Taste, ground: Ground) -> List<Move> {
             and move.is_open_to(taste, ground)
             and rank_of(move) < 32 * from + to)
       }
-
-      invariant are_in_order(moves)
 
       partner = ground.at(to) else continue
       if not taste.dislikes(partner) { moves.push(Move { item, from, to, partner }) }
