@@ -6,6 +6,7 @@ p { margin: 0; color: var(--faded) }
 .heap { display: flex; flex-wrap: wrap; gap: .15rem 1rem; margin: .25rem 0 0; padding: 0; list-style: none }
 .heap li { display: flex; align-items: center; gap: .3rem; margin: 0 }
 .entry { display: grid; grid-template-columns: 1fr 14rem; gap: .5rem 1rem }
+.entry :global(.wish-outcome) { margin-top: .45rem }
 
 @media (max-width: 56rem) {
   .entry { grid-template-columns: 1fr }

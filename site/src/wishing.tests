@@ -100,13 +100,13 @@ test "the chart and the diary show how much of each stay came from wishes" {
 
   expect [4, 5, 6].map(
     nth => tab.attribute(css(".courtship li:nth-child({nth})"), "aria-label") else ""
-  ) == ["Day 5: 0 s", "Day 6: 25 s, 20 s of it for 1 wish", "Day 7: 30 s, 20 s of it for 1 wish"]
+  ) == ["Day 5: 0 s", "Day 6: 25 s (20 s of it for 1 wish)", "Day 7: 30 s (20 s of it for 1 wish)"]
   expect tab.count(css(".wished")) == 2
   expect (tab.attribute(css("li:nth-child(5) .wished"), "style") else "").contains("80%")
   tab.click("Diary")
   expect tab.texts(css(".entry figcaption"))[..3] == [
-    "At dawn she stayed 30 s, 20 s of it for 1 wish",
-    "At dawn she stayed 25 s, 20 s of it for 1 wish",
+    "At dawn she stayed 30 s (20 s of it for 1 wish)",
+    "At dawn she stayed 25 s (20 s of it for 1 wish)",
     "At dawn she stayed 0 s",
   ]
 }

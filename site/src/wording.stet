@@ -54,7 +54,7 @@ pub fn verdict(night: Night) -> Str {
 
 pub fn stay_length(stay: Stay) -> Text {
   total = duration(stay.seconds())
-  if stay.granted == 0 { total } else { "{total}, {wish_share(stay)}" }
+  if stay.granted == 0 { total } else { "{total} ({wish_share(stay)})" }
 }
 
 pub fn wish_share(stay: Stay) -> Text {
