@@ -54,8 +54,12 @@ He gives four colors a wedge each, and can't stand the fifth. Each row has a siz
 
 These hold for every taste and every arrangement, by the claims in site/src/rules.
 
-- **He only moves an object if that improves the arrangement.** Each move raises its score, and no other move would raise it more. The score and his dislikes are as described above, by a taste that stays the same all season.
-- **He makes at most three moves a night,** and only stops sooner if no single move would help. A move takes one object to an empty spot or to the heap, and disturbs nothing else.
+- **He only moves an object if that improves the arrangement.** Each move raises its score, and no other move would raise it more. The score and his dislikes are as described above, by a taste that stays the same all season. His night depends only on that taste and on what's laid out, so her wishes never sway him.
+- **He makes at most three moves a night,** and only stops sooner if no single move would help. A move takes one object to an empty spot or to the heap, or trades two, and disturbs nothing else.
+- **He only trades two objects on the stage that are fresh and of colors that he likes,** and only if no other kind of move is as good. Of equal trades, he makes the one with the earliest spots.
+- **A wish is granted exactly when its own dawn's stage shows it.** Once it's granted or missed, it stays so. The move that undid a missed wish is the last one that took it off the stage, and there's none if it was never there.
+- **A new season has a wish for each of days 5 to 9,** in five different spots, and never for the color of that wedge. They never change, and a season doesn't give one out before its day.
+- **Her stay is his score plus 20 seconds for each wish granted so far,** each counted once, and is never below zero. She's won just when it's day 10 and that dawn's stay is at least 400 seconds, or 300 in a season with no wishes.
 - **What he rejects stays on his heap.** The heap is always just what he has rejected, in order and each object once. Nothing on it is ever back on the stage, on the leaf or in the basket. He never throws out a fresh object of a color that he likes.
 - **Apprentices copy only displays that they've visited.** There's one Pip, one Tuck and one Wisp, and each has come on all of his days so far and on no other. What he remembers of a visit is the fresh objects that were on the stage at that dawn, and each object on his practice stage is like one that he saw in that spot. Each day he gets as much closer to his latest visit as his pace allows.
 - **Morning finds the stage and the leaf as he left them,** with the same objects, each a night older. What was in the basket is gone, and it has six new finds. On day 10 the basket is empty, and nothing has aged since she saw it.
@@ -71,15 +75,16 @@ A few more are proved outside rules/.
 
 ### Checked when a save is read
 
-A save can be edited by hand, so it's checked against the claims on its types, and if it breaks one, a new season begins. That covers his four different colors, that each night has at most three moves and each is an improvement, the heap, who has visited, when, and what he saw and copied, and that your guesses agree. It doesn't cover whether he chose his best move or stopped too soon, whether one day's ground follows from the last, or an apprentice's pace. Nor does it cover an id or an age so large that it overflows, which breaks that season until you start over.
+A save can be edited by hand, so it's checked against the claims on its types, and if it breaks one, a new season begins. That covers his four different colors, that each night has at most three moves and each is an improvement, the heap, who has visited, when, and what he saw and copied, and that your guesses agree. It doesn't cover whether he chose his best move or stopped too soon, whether one day's ground follows from the last, an apprentice's pace, whether he likes what he traded, or whether her wishes are ones that she could have made. Nor does it cover an id or an age so large that it overflows, which breaks that season until you start over.
 
 ### Only tested
 
 - The figures that the proofs take as given: the ten days, the six finds, each young male's days and pace, and each row's size, of which it's only proved that it never shrinks with distance.
 - What the forest provides: the storm's litter, that each basket has every color and differs from the last, that birds differ, and that the finds give away nothing of his taste.
-- How long she stays and when she's won, which object he's proudest of, and the field notes.
-- The balance, on eight seasons, in which a player who knows his taste wins and one who just fills the stage loses.
-- The page: that each control calls the right rule, saving, two tabs at once, touch screens of several sizes, that a save from the first version still loads, and the figures, lists and drawings. The animation has only been checked from still pictures.
+- That wishes vary between seasons and can be for any other color, and his order among equal moves that aren't trades.
+- Which object he's proudest of, and the field notes.
+- The balance, on eight seasons, in which a player who knows his taste and keeps him busy wins, and one who just fills the stage loses. Measured once on 1,000 seasons, the first won 985 and the second none. One who knew his taste but ignored her won 23.
+- The page: that each control calls the right rule, saving, two tabs at once, touch screens of several sizes, that saves from earlier versions still load with their history, what it says of wishes, and the figures, lists and drawings. No test sees the animation, though a trade's glide was measured once in Chromium.
 
 ## The code
 
@@ -88,7 +93,7 @@ A save can be edited by hand, so it's checked against the claims on its types, a
 | rules/ | The game, with no vars or views. Start at season.stet. |
 | art/ | Geometry, and drawings that know nothing of the game in progress. |
 | game.stet, hand.stet | The saved game, and the object that's being carried. |
-| golden/ | A save from the first version, for a test. Don't regenerate it. |
+| golden/ | Saves from earlier versions, for tests. Don't regenerate them. |
 | The other files | One part of the page each, put together by app.stet. |
 
 It uses Stet's look, tabs, dialog and icons. It leaves out these parts:
