@@ -8,10 +8,15 @@ It's a web page of HTML and SVG, written in Stet. Stet's pages are experimental,
     stet test           # runs the tests, some of them in Chromium
     stet prove          # proves the claims
 
+## A question for the owner
+
+**Should "Put it back my way" bring back what he threw out?** It was asked to take back all of last night's moves, but SPEC.md says that rejected objects remain on his heap. The heap's rule was kept, so a press takes back every other move, and green or wilted decoys can't be used twice. After a night when he only threw things out, the button is still offered, but has nothing to move.
+
 ## How to play
 
 - **Lay out the day's six finds.** Drag one, or tap it and then a spot, or use the arrow keys and Enter. Dropping one object on another trades them, and Escape lets go. What you put on the gift leaf he'll place himself, when he has a move to spare. What's left in the basket at dusk is gone by morning.
 - **Let night fall,** and see what he moves. The field notes tally his moves, and the guesses that you tick there are chalked on the stage. You can change them until the last dawn.
+- **Put it back your way,** if you disagree. One press takes back last night's moves, though what he threw out stays on his heap.
 - **Replace what wilts.** Flowers last three nights, and berries four.
 - **Grant her wishes,** from day 5. He ignores them, so keep him busy with things that bother him more.
 - **Look around.** Her view shows whether the sizes make an even illusion, and which object he's proudest of. The young males show what they've copied, and the diary has every night and the heap.
@@ -38,10 +43,20 @@ He gives four colors a wedge each, and can't stand the fifth. Each row has a siz
 - He can trade two objects on the stage, if both are fresh and of colors that he likes. That's one move.
 - Among equally good moves, the others come before trades. Trades go by their earlier spot and then by their later one, row by row from the avenue and from left to right.
 - A trade has one number and one sentence, which names the earlier spot first, and the field notes tally both objects. He carries the earlier object over, and the other slides back, as when you drop one on another. Its track has an arrow at each end, and is rubbed out when you change what's at either.
+- The number is on the track, and never covers the middle of a spot.
+
+### Putting it back
+
+- "Put it back my way" is offered on days 2 to 9, if he made a move last night, whenever each place on the stage and the leaf has the kind, color and size that he left there. Age and the basket don't matter. It isn't offered while a night is acted out.
+- A press lays out the stage and the leaf as they were at dusk. The place of anything that he threw out is left empty, and the page says why.
+- It goes by place, so a replacement, or any other object that looks the same, goes where the one that he left there would have gone. Each object keeps its age, and the basket is untouched.
+- It doesn't ask first, and is saved like any move. What you're holding is let go. All his tracks are rubbed out for the rest of the day, whatever you move next.
+- It never changes what has happened: her stays, her wishes, the report, the diary, the field notes, or what a young male saw. He judges the result as if you'd laid it out by hand.
 
 ### Saves and endings
 
-- A season that was saved before she had wishes keeps its history, has no wishes, and is won at 300 seconds. He may trade on its remaining nights.
+- A season that was saved before she had wishes keeps its history, has no wishes, and is won at 300 seconds. He may trade on its remaining nights. An unfinished one is still won at 300, though his trades make that easier.
+- An older version of the page needn't read a newer save.
 - An edited save gets no checks beyond those listed below, so it can pass off a history that never happened.
 - A save that can't be read gets no notice. The page shows a new first morning, which differs on each reload until it's played. The first move sets the old text aside, under the key `bowerbird.unread`.
 - Leaving a finished season doesn't ask first, and the diary and the notes go with it.
@@ -100,4 +115,4 @@ It uses Stet's look, tabs, dialog and icons. It leaves out these parts:
 
 - extra/sortable orders lists, but here an object goes to a fixed spot in a picture.
 - extra/data_table shows rows of records. The field notes are a grid of toggles, with nothing to sort or filter.
-- extra/undo isn't needed, since any move of yours can be moved back, and a night is meant to be final.
+- extra/undo goes back to an earlier copy of a value. Putting things back has to keep the night's history, the heap and each object's age, and any move of yours can just be moved back.
