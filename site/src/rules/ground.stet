@@ -73,6 +73,11 @@ pub fn Ground.display(self) -> Display {
   List.filled_by(stage_size, spot => @fresh_look(spot))
 }
 
+// Compares the stage and the leaf, and takes no notice of age.
+pub fn Ground.is_laid_out_like(self, other: Ground) -> Bool {
+  every place in 0..basket_start { @at(place)?.look == other.at(place)?.look }
+}
+
 pub fn Ground.count_in_basket(self) -> Int {
   @places[basket_start..].count(held => held is not none)
 }

@@ -27,6 +27,14 @@ pub fn Night.rejected(self) -> List<Item> {
   @moves.filter(move => move.to is none).map(move => move.item)
 }
 
+// Takes his moves back on the next day's ground, last first. It goes by place, since an object may
+// have been replaced since. What he threw out stays on his heap.
+pub fn Night.take_back(self, edit ground: Ground) {
+  for move in reverse @moves {
+    if move.to is some(spot) { ground.swap(move.from, spot) }
+  }
+}
+
 pub fn Night.only_improves(self, taste: Taste) -> Bool {
   every i in 0..@moves.size { taste.score(@grounds[i + 1]) > taste.score(@grounds[i]) }
 }

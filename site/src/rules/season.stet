@@ -164,6 +164,16 @@ pub fn Season.freshen(edit self, place: Place) {
   if item.is_wilted() and not @is_over() { @bring(place, item.look) }
 }
 
+pub fn Season.can_put_back(self) -> Bool {
+  night = @nights.last() else return false
+  not @is_over() and not night.moves.is_empty() and @ground.is_laid_out_like(night.dawn())
+}
+
+// Lays out the stage and the leaf as they were at dusk, but for what he threw out.
+pub fn Season.put_back(edit self) {
+  if @can_put_back() { @nights[@nights.size - 1].take_back(edit @ground) }
+}
+
 // Lets a night pass, and begins the next day.
 pub fn Season.end_day(edit self) {
   claim if not old @is_over() {
