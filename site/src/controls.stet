@@ -13,7 +13,8 @@ pub view Controls(is_at_stage: Bool) {
   </div>
 }
 
-// Skipping has a button of its own, so that a late click on it can't spend another night.
+// Skipping has a button of its own, so that a late click on it can't spend another night. Putting
+// back has a berth of its own for the same reason, which also keeps the focus when its button goes.
 view Buttons() {
   live wilted = game.ground.count_wilted()
 
@@ -25,10 +26,20 @@ view Buttons() {
         <Icon name={icons.flower_2}/>"Replace {@wilted} wilted"
       </button>
     }
+    <div class="berth" tabindex="-1">
+      if game.can_put_back {
+        <button on.click={put_back()}>"Put it back my way"</button>
+      }
+    </div>
     <button class="primary" aria-disabled={game.is_night} on.click={game.spend_night()}>
       <Icon name={icons.moon}/>"Let night fall"
     </button>
   </div>
+}
+
+fn put_back() {
+  hand.let_go()
+  game.put_back()
 }
 
 fn hint() -> Text {

@@ -9,7 +9,12 @@ import ./rules/season { Season }
 // stage.css gives the bird a little less than this to get anywhere.
 const beat_length = 850ms
 
-pub type Save { pub readonly season: Season, pub readonly guesses: List<Guess> = [] }
+pub type Save {
+  pub readonly season: Season,
+  pub readonly guesses: List<Guess> = [],
+  // The last day on which the player put things back, which rubs out that day's tracks.
+  put_back_on: Int? = none,
+}
   claim agree(@guesses)
 
 pub Save is Json
@@ -44,6 +49,8 @@ pub live wish = @current.wish_on(@current.day())
 
 pub live guesses = @known.guesses
 pub live can_arrange = not @is_night and not @current.is_over()
+pub live can_put_back = not @is_night and @current.can_put_back()
+pub live was_put_back = @known.put_back_on == @current.day()
 
 type Outdated {}
 
@@ -60,6 +67,14 @@ pub fn rearrange(from: Place, to: Place) { change(@known, it => it.season.rearra
 pub fn replace_wilted() {
   change(@known, it => {
     for place in places.all() { it.season.freshen(place) }
+  })
+}
+
+pub fn put_back() {
+  if not @can_put_back { return }
+  change(@known, it => {
+    it.season.put_back()
+    it.put_back_on = it.season.day()
   })
 }
 

@@ -69,7 +69,7 @@ test "a night is cut short when another tab goes on to another bird" {
   expect tab.texts(css(".day")) == ["Day 6 of 10"] and tab.count(css(".night")) == 0
 }
 
-type Control = carry | replace | tick | night | start_over
+type Control = carry | replace | put_back | tick | night | start_over
 type Elsewhere = moved | ticked | slept | finished | other_bird
 
 fn use(tab: BrowserTab, control: Control) {
@@ -79,6 +79,7 @@ fn use(tab: BrowserTab, control: Control) {
       tab.press_in(place(20), "enter")
     }
     :replace => tab.click("Replace 1 wilted")
+    :put_back => tab.click("Put it back my way")
     :tick => tab.click("blue goes left")
     :night => tab.click("Let night fall")
     :start_over => {
@@ -102,11 +103,13 @@ fn saved_after(elsewhere: Elsewhere, season: Season) -> Text {
   json.encode(save)
 }
 
-// It's day 4, with a flower to replace and a full basket.
+// It's day 4, with a flower to replace, a move to take back and a full basket.
 fn busy_morning() -> Season {
   var season = season_of([(0, item(:small, :blue, :flower))])
-  for _ in 0..3 { season.end_day() }
+  for _ in 0..2 { season.end_day() }
 
+  season.rearrange(0, 7)
+  season.end_day()
   season
 }
 

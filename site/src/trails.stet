@@ -7,6 +7,8 @@ import ./playback { Trip }
 import ./rules/moves { Move }
 
 pub view Trails() {
+  if game.was_put_back { return }
+
   night = game.current.nights.last() else return
   trips = playback.trips(night, game.current.heap.size - night.rejected().size)
 
