@@ -1,12 +1,16 @@
-// The page wrote these saves before she had wishes and he could trade. Both have the sample taste
-// and a full stage, on which he agreed with a jumble from the second night on.
+// Earlier versions of the page wrote these saves, which all have the sample taste.
 import test_tabs { BrowserTab, css, open_blank_tab }
-import ./browsing { sleep_on_it }
+import ./browsing { name_at, sleep_on_it }
 
 with test_tabs
 
+// These are from before she had wishes and he could trade. Both have a full stage, on which he
+// agreed with a jumble from the second night on.
 const on_day_6: [u8] = embed "golden/day_6_before_wishes.json"
 const won_with_320: [u8] = embed "golden/won_before_wishes.json"
+
+// This is from before things could be put back. He has traded, thrown out and placed a gift.
+const on_day_2: [u8] = embed "golden/day_2_before_putting_back.json"
 
 fn open_save(save: [u8]) -> BrowserTab {
   tab = open_blank_tab()
@@ -56,4 +60,21 @@ test "he may trade on an old season's remaining nights" {
   expect tab.texts(css(".report li")) == [
     "He traded the large yellow shell in far left row 1 with the small blue feather in far right row 4.",
   ]
+}
+
+test "a night that an earlier version saved can be put back" {
+  tab = open_save(on_day_2)
+  expect tab.count(css(".trail")) == 3
+  tab.click("Put it back my way")
+  tab.reload()
+  expect [0, 2, 20, 31, 32].map(place => name_at(tab, place))
+    == ["large yellow shell", "empty", "empty", "small blue shell", "small white berry"]
+  expect tab.count(css(".trail")) == 0 and tab.is_visible("She stayed 30 s")
+}
+
+test "a trade can be put back in a season with no wishes" {
+  tab = open_save(on_day_6)
+  sleep_on_it(tab)
+  tab.click("Put it back my way")
+  expect name_at(tab, 0) == "large yellow shell" and name_at(tab, 31) == "small blue feather"
 }
