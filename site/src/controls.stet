@@ -5,8 +5,13 @@ import ./hand
 import ./rules/season { last_day }
 
 pub view Controls(is_at_stage: Bool) {
+  live threw_out = game.current.nights.last() is some(night) and not night.rejected().is_empty()
+
   <div class="controls">
     <p class="hint" role="status">
+      if game.was_put_back and @threw_out and not game.is_night {
+        "What he threw out stays on his heap. "
+      }
       if is_at_stage { {hint()} }
     </p>
     if not game.current.is_over() { <Buttons/> }

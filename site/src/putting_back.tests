@@ -172,6 +172,31 @@ test "what's being held is let go, even if nothing moves" {
   expect tab.count(css(".held")) == 0 and tab.count(css(".trail")) == 0
 }
 
+const heap_note = "What he threw out stays on his heap."
+
+test "what he threw out stays on his heap, and the page says so for the rest of that day" {
+  tab = open_with([(20, item(:small, :green, :cap)), (corner, item(:large, :red, :shell))])
+  sleep_on_it(tab)
+  expect not tab.has_text(css(".hint"), heap_note)
+  tab.click(button)
+  expect laid_out(tab) == ["31: large red shell"] and tab.count(css(".discarded .tint-green")) == 1
+  expect tab.has_text(css(".hint"), heap_note)
+
+  tab.click("Let night fall")
+  expect tab.texts(css(".hint")) == ["Hush. He's at work."]
+  tab.click("Skip to dawn")
+  tab.click(button)
+  expect not tab.has_text(css(".hint"), heap_note)
+}
+
+test "after a night of nothing but throwing out, a press only says why nothing came back" {
+  tab = open_with(three_greens())
+  sleep_on_it(tab)
+  tab.click(button)
+  expect laid_out(tab) == [] and tab.count(css(".discarded")) == 3
+  expect tab.has_text(css(".hint"), heap_note)
+}
+
 test "the keyboard can press it, and goes on from the same place among the buttons" {
   (key, neighbor) = each(("tab", "Let night fall"), ("shift+tab", "Replace 1 wilted"))
   tab = open_wilted_flower()
