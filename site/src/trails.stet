@@ -5,6 +5,9 @@ import ./art/plan { Point }
 import ./game
 import ./playback { Trip }
 import ./rules/moves { Move }
+import ./rules/places
+
+const badge_radius = 12.0
 
 pub view Trails() {
   if game.was_put_back { return }
@@ -43,21 +46,14 @@ view Trail(number: Int, move: Move, trip: Trip) {
   </g>
 }
 
-// This swings wider, so that its number fits between its two arrows.
 view TradeTrail(number: Int, trip: Trip) {
-  bend = bend_of(trip, 110.0)
-  start = step_toward(trip.from, bend, plan.radius_of(:large))
-  end = step_toward(trip.to, bend, plan.radius_of(:large))
-  middle = Point {
-    x: (start.x + 2.0 * bend.x + end.x) / 4.0,
-    y: (start.y + 2.0 * bend.y + end.y) / 4.0,
-  }
+  track = trade_track(trip)
 
   <g class="trail">
-    <path class="track" d="M{start.pair()}Q{bend.pair()} {end.pair()}"/>
-    <Arrow from={bend} tip={start}/>
-    <Arrow from={bend} tip={end}/>
-    <Badge at={middle} number={number}/>
+    <path class="track" d="M{track.start.pair()}Q{track.bend.pair()} {track.end.pair()}"/>
+    <Arrow from={track.bend} tip={track.start}/>
+    <Arrow from={track.bend} tip={track.end}/>
+    <Badge at={track.badge_point()} number={number}/>
   </g>
 }
 
@@ -70,7 +66,46 @@ view Arrow(from: Point, tip: Point) {
 }
 
 view Badge(at: Point, number: Int) {
-  <g transform="translate({at.pair()})"><circle r="12"/><text dy="5.5">"{number}"</text></g>
+  <g transform="translate({at.pair()})">
+    <circle r={badge_radius}/><text dy="5.5">"{number}"</text>
+  </g>
+}
+
+data Curve { start: Point, bend: Point, end: Point }
+
+// This swings wider, so that its number fits between its two arrows.
+fn trade_track(trip: Trip) -> Curve {
+  bend = bend_of(trip, 110.0)
+  Curve {
+    start: step_toward(trip.from, bend, plan.radius_of(:large)),
+    bend,
+    end: step_toward(trip.to, bend, plan.radius_of(:large)),
+  }
+}
+
+// `share` goes from 0 at the start to 1 at the end.
+fn Curve.at(self, share: F64) -> Point {
+  (a, b, c) = ((1.0 - share) * (1.0 - share), 2.0 * share * (1.0 - share), share * share)
+  Point { x: a * @start.x + b * @bend.x + c * @end.x, y: a * @start.y + b * @bend.y + c * @end.y }
+}
+
+// A number on an object would seem to belong to it. So it slides from the middle of the track until
+// it's clear of them all, or else to where there's most room. It stops short of the arrows.
+fn Curve.badge_point(self) -> Point {
+  steps = List.filled_by(31, i => i - 15).sorted_by(step => step.abs())
+  points = steps.map(step => @at(0.5 + 0.02 * F64(step)))
+  points.min_by(point => overlap_at(point)) else panic("there are points to choose from")
+}
+
+// Returns how far a number at this point would reach into a large object in the nearest place.
+fn overlap_at(point: Point) -> F64 {
+  reach = plan.radius_of(:large) + badge_radius
+  var deepest = 0.0
+  for place in places.all() {
+    deepest = max(deepest, reach - plan.point_of(place).distance_to(point))
+  }
+
+  deepest
 }
 
 // A track curves, so that even one between neighbors has room to be seen.
