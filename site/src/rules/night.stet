@@ -3,6 +3,7 @@ import json { Json }
 import ./ground { Ground }
 import ./items { Item, are_distinct }
 import ./moves { Move, best_move, is_content, is_unbeaten, waits_its_turn }
+import ./places { Place }
 import ./taste { Taste }
 
 pub const moves_per_night = 3
@@ -30,8 +31,38 @@ pub fn Night.rejected(self) -> List<Item> {
 // Takes his moves back on the next day's ground, last first. It goes by place, since an object may
 // have been replaced since. What he threw out stays on his heap.
 pub fn Night.take_back(self, edit ground: Ground) {
-  for move in reverse @moves {
+  proved require ground.is_laid_out_like(@dawn())
+  claim @looks_as_before(0, ground) and @leads_back(0, old ground, ground)
+
+  for i, move in reverse @moves {
+    invariant @looks_as_before(i, ground) and @leads_back(i, old ground, ground)
+
     if move.to is some(spot) { ground.swap(move.from, spot) }
+  }
+}
+
+// The stage and the leaf look as they did before this move, but for what he went on to throw out.
+spec fn Night.looks_as_before(self, move: Int, ground: Ground) -> Bool {
+  every place in 0..34 {
+    ground.at(place)?.look
+      == if @grounds[move].at(place) is some(item) and every later in move..@moves.size {
+        @moves[later].to is not none or @moves[later].item != item
+      } {
+        some(item.look)
+      } else {
+        none
+      }
+  }
+}
+
+// Each object of the dawn lay somewhere before this move, and its stand-in is there now.
+spec fn Night.leads_back(self, move: Int, morning: Ground, now: Ground) -> Bool {
+  every left: Place {
+    if @dawn().at(left) is some(item) {
+      any was: Place {
+        @grounds[move].at(was) == item and now.at(was) == morning.at(left)
+      }
+    }
   }
 }
 

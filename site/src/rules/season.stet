@@ -165,12 +165,48 @@ pub fn Season.freshen(edit self, place: Place) {
 }
 
 pub fn Season.can_put_back(self) -> Bool {
+  claim result
+    == (2 <= @day() <= 9 and @nights[@day() - 2].moves.size > 0 and every place in 0..34 {
+      @ground.at(place)?.look == @nights[@day() - 2].dawn().at(place)?.look
+    })
+
   night = @nights.last() else return false
   not @is_over() and not night.moves.is_empty() and @ground.is_laid_out_like(night.dawn())
 }
 
 // Lays out the stage and the leaf as they were at dusk, but for what he threw out.
 pub fn Season.put_back(edit self) {
+  // All that has happened stays as it was, and so does his taste.
+  claim identical(self, Season { ..old self, ground: @ground })
+  claim if not old @can_put_back() { identical(self, old self) }
+  claim every place in 34..40 { @ground.at(place) == (old @ground).at(place) }
+
+  // No object is gained, lost or made any fresher.
+  claim every item: Item { @ground.places.has(item) == (old @ground).places.has(item) }
+
+  // Each place looks as it did at dusk, unless he threw out what was there. Then it's empty.
+  claim if old @can_put_back() and @nights.last() is some(night) {
+    every place in 0..34 {
+      @ground.at(place)?.look
+        == if night.dusk().at(place) is some(item) and not night.rejected().has(item) {
+          some(item.look)
+        } else {
+          none
+        }
+    }
+  }
+
+  // Whatever stood where he left an object, such as its replacement, goes where that one was.
+  claim if old @can_put_back() and @nights.last() is some(night) {
+    every was: Place {
+      every left: Place {
+        if night.dusk().at(was) is some(item) and night.dawn().at(left) == item {
+          @ground.at(was) == (old @ground).at(left)
+        }
+      }
+    }
+  }
+
   if @can_put_back() { @nights[@nights.size - 1].take_back(edit @ground) }
 }
 
