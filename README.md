@@ -80,6 +80,8 @@ These hold for every taste and every arrangement, by the claims in site/src/rule
 - **Morning finds the stage and the leaf as he left them,** with the same objects, each a night older. What was in the basket is gone, and it has six new finds. On day 10 the basket is empty, and nothing has aged since she saw it.
 - **Flowers wilt after three nights and berries after four,** and nothing else does.
 - **Your changes do just what they say.** A move trades what's in two places. Replacing brings a fresh object of the same kind, color and size, and only for one that has wilted. Neither touches anything else, and once the season is over, nothing in it changes.
+- **Things can be put back just when the rules above say,** by the day, his moves and how the stage and the leaf look. Then each of their places looks as it did at dusk, or is empty if he threw out what was there, and whatever stood where he left an object goes where that one was.
+- **Putting things back changes nothing else.** No object is gained, lost or made fresher, and the basket is untouched. His taste, the nights, the heap, her wishes and the young males stay as they were, so her stays do too, and he judges the result like any other layout.
 
 A few more are proved outside rules/.
 
@@ -90,7 +92,7 @@ A few more are proved outside rules/.
 
 ### Checked when a save is read
 
-A save can be edited by hand, so it's checked against the claims on its types, and if it breaks one, a new season begins. That covers his four different colors, that each night has at most three moves and each is an improvement, the heap, who has visited, when, and what he saw and copied, and that your guesses agree. It doesn't cover whether he chose his best move or stopped too soon, whether one day's ground follows from the last, an apprentice's pace, whether he likes what he traded, or whether her wishes are ones that she could have made. Nor does it cover an id or an age so large that it overflows, which breaks that season until you start over.
+A save can be edited by hand, so it's checked against the claims on its types, and if it breaks one, a new season begins. That covers his four different colors, that each night has at most three moves and each is an improvement, the heap, who has visited, when, and what he saw and copied, and that your guesses agree. It doesn't cover whether he chose his best move or stopped too soon, whether one day's ground follows from the last, an apprentice's pace, whether he likes what he traded, whether her wishes are ones that she could have made, or on which day his tracks were rubbed out. Nor does it cover an id or an age so large that it overflows, which breaks that season until you start over.
 
 ### Only tested
 
@@ -99,6 +101,8 @@ A save can be edited by hand, so it's checked against the claims on its types, a
 - That wishes vary between seasons and can be for any other color, and his order among equal moves that aren't trades.
 - Which object he's proudest of, and the field notes.
 - The balance, on eight seasons, in which a player who knows his taste and keeps him busy wins, and one who just fills the stage loses. Measured once on 1,000 seasons, the first won 985 and the second none. One who knew his taste but ignored her won 23.
+- That a trade's number is on its track and off the middle of every spot, for all 496 pairs of spots.
+- The button for putting things back: that it's withheld in the night, rubs out his tracks, lets go, leaves your guesses alone, keeps the keyboard's place and fits a phone.
 - The page: that each control calls the right rule, saving, two tabs at once, touch screens of several sizes, that saves from earlier versions still load with their history, what it says of wishes, and the figures, lists and drawings. No test sees the animation, though a trade's glide was measured once in Chromium.
 
 ## The code
