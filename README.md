@@ -67,28 +67,31 @@ He gives four colors a wedge each, and can't stand the fifth. Each row has a siz
 
 ### Proved
 
-These hold for every taste and every arrangement, by the claims in site/src/rules.
+These hold for every taste and every arrangement, by the claims in site/src/rules. They're about the game's rules, so it's only tested that the page follows them and shows their results. Nights that were already in a save get only the checks in the next section.
 
-- **He only moves an object if that improves the arrangement.** Each move raises its score, and no other move would raise it more. The score and his dislikes are as described above, by a taste that stays the same all season. His night depends only on that taste and on what's laid out, so her wishes never sway him.
+- **He only moves an object if that improves the arrangement.** Each move raises the score, and no other move would raise it more. The score and his dislikes are as "How he judges a stage" says, and his taste stays the same all season. His night depends only on that taste and on what's laid out, so her wishes never sway him.
 - **He makes at most three moves a night,** and only stops sooner if no single move would help. A move takes one object to an empty spot or to the heap, or trades two, and disturbs nothing else.
 - **He only trades two objects on the stage that are fresh and of colors that he likes,** and only if no other kind of move is as good. Of equal trades, he makes the one with the earliest spots.
-- **A wish is granted exactly when its own dawn's stage shows it.** Once it's granted or missed, it stays so. The move that undid a missed wish is the last one that took it off the stage, and there's none if it was never there.
-- **A new season has a wish for each of days 5 to 9,** in five different spots, and never for the color of that wedge. They never change, and a season doesn't give one out before its day.
-- **Her stay is his score plus 20 seconds for each wish granted so far,** each counted once, and is never below zero. She's won just when it's day 10 and that dawn's stay is at least 400 seconds, or 300 in a season with no wishes.
+- **A wish is granted exactly when the stage shows it at the next dawn.** Once it's granted or missed, it stays so. The move that's blamed for a missed wish is the last one that took it off the stage. None is blamed if the stage never showed it that night.
+- **A new season has a wish for each of days 5 to 9,** in five different spots, and never for the color of that wedge. They never change, and each is kept from the page until its day.
+- **Her stay is his score plus 20 seconds for each wish granted so far,** each counted once, and is never below zero. You win her exactly when her stay on day 10 is at least 400 seconds, or 300 in a season with no wishes.
 - **What he rejects stays on his heap.** The heap is always just what he has rejected, in order and each object once. Nothing on it is ever back on the stage, on the leaf or in the basket. He never throws out a fresh object of a color that he likes.
-- **Apprentices copy only displays that they've visited.** There's one Pip, one Tuck and one Wisp, and each has come on all of his days so far and on no other. What he remembers of a visit is the fresh objects that were on the stage at that dawn, and each object on his practice stage is like one that he saw in that spot. Each day he gets as much closer to his latest visit as his pace allows.
+- **Apprentices copy only displays that they've visited.** There's one Pip, one Tuck and one Wisp, and each has come on all of his days so far and on no other. He remembers the fresh objects that were on the stage at that dawn, and each object on his practice stage is like one that he saw in that spot. Each day he makes as many more spots match his latest visit as his pace allows.
 - **Morning finds the stage and the leaf as he left them,** with the same objects, each a night older. What was in the basket is gone, and it has six new finds. On day 10 the basket is empty, and nothing has aged since she saw it.
 - **Flowers wilt after three nights and berries after four,** and nothing else does.
 - **Your changes do just what they say.** A move trades what's in two places. Replacing brings a fresh object of the same kind, color and size, and only for one that has wilted. Neither touches anything else, and once the season is over, nothing in it changes.
-- **Things can be put back just when the rules above say,** by the day, his moves and how the stage and the leaf look. Then each of their places looks as it did at dusk, or is empty if he threw out what was there, and whatever stood where he left an object goes where that one was.
+- **Things can be put back on days 2 to 9,** exactly when he made a move last night and the stage and the leaf look as he left them. Afterward they look as they did at dusk, except for what he threw out. A replacement goes where the object that it replaced would have gone.
 - **Putting things back changes nothing else.** No object is gained, lost or made fresher, and the basket is untouched. His taste, the nights, the heap, her wishes and the young males stay as they were, so her stays do too, and he judges the result like any other layout.
 
 A few more are proved outside rules/.
 
-- The heap only grows while a night is acted out (playback.stet).
+- While a night is acted out, nothing leaves the heap (playback.stet).
 - The list of objects to draw leaves out nothing on the ground or the heap (pieces.stet).
-- No saved guess repeats or contradicts another (game.stet). The table of which ones contradict is only tested.
-- No handler calls `begin_season` unless the season that it leaves is over or you've said yes, and nothing is saved except by `game.change` (app.stet). Both rest on Stet's experimental model of a page. It's only tested that `change` leaves alone a game that you haven't seen, and that no other control begins a season.
+- No saved guess repeats or contradicts another (game.stet). Deciding which guesses clash is only tested.
+- Starting over leaves an unfinished season only after you've said yes (app.stet). It's only tested that no other control begins a season.
+- All saving goes through one function, `game.change` (app.stet). It's only tested that this leaves alone a game that you haven't seen.
+
+Those last two rest on Stet's experimental model of a page.
 
 ### Checked when a save is read
 
@@ -101,7 +104,7 @@ A save can be edited by hand, so it's checked against the claims on its types, a
 - That wishes vary between seasons and can be for any other color, and his order among equal moves that aren't trades.
 - Which object he's proudest of, and the field notes.
 - The balance, on eight seasons, in which a player who knows his taste and keeps him busy wins, and one who just fills the stage loses. Measured once on 1,000 seasons, the first won 985 and the second none. One who knew his taste but ignored her won 23.
-- That a trade's number is on its track and off the middle of every spot, for all 496 pairs of spots.
+- That a trade's number is on its track and off the middle of every spot, for all 496 pairs of spots. That's one trade at a time, and two trades' numbers can cover each other (see REVIEWS.md).
 - The button for putting things back: that it's withheld in the night, rubs out his tracks, lets go, leaves your guesses alone, keeps the keyboard's place and fits a phone.
 - The page: that each control calls the right rule, saving, two tabs at once, touch screens of several sizes, that saves from earlier versions still load with their history, what it says of wishes, and the figures, lists and drawings. No test sees the animation, though a trade's glide was measured once in Chromium.
 
