@@ -27,3 +27,38 @@ All of it was in Chromium.
 - **"Put it back my way" can be offered with nothing to put back.** If all he did was throw out a green shell, a press leaves its spot empty, and the button stays. This is the question at the top of README.md.
 - **A save that can't be read gets no notice,** as README.md says. With its last 30 characters cut off, a season on day 2 became day 1 of a new bird. The old text is kept, but the page has no way back to it.
 - **On day 10, "Start over" doesn't ask,** though it does on every other day. One click loses the ending, the diary and the notes. README.md says so too.
+
+## 2027-01-09, a second look, at 6b7641c
+
+Two small bugs, both in what's shown. No wrong figure or lost game was found.
+
+### What was tried
+
+This looked where the review above didn't. All of it was in Chromium, with touch and the display settings emulated.
+
+- Thirty seasons, half of them played at random and half knowing his taste, with three won. On all 300 days, a separate model agreed with the report's moves, the field notes, the chart, the object he's proudest of, the young males' counts, the diary and the ending.
+- Sixteen window sizes, from 280 to 2,560 px wide. Only the one at 280 px scrolls sideways. Also the light theme, high contrast, reduced motion and red-green color blindness.
+- Dragging with a second finger down, after a pinch, after a long press, while scrolling, and as night falls. Late clicks as the last night ends, none of which hit "Help another bird".
+- The Back button, both in the night and after another tab had played on. Storage that's cleared during play, or that fills up and is freed three days later, which loses nothing.
+- A processor slowed six times, on day 9. No press took over a quarter of a second.
+
+### Bugs
+
+In these and the cases below them, the bird wants blue, white, red and yellow from left to right. His rows are small, medium, medium and large, and he treasures feathers.
+
+1. **In a smallish window, the caption in "Her view" hides the front row.**
+   - Input: a window of 900 by 700. The stage has only a small white feather in left row 1, spot 2, a small red shell in right row 1, spot 1, and a small blue shell in far left row 4, spot 1. Open "Her view".
+   - The right answer: all three objects, with the glow around the feather. README.md says that her view shows the illusion and which object he's proudest of, and row 1 is the one nearest to her.
+   - What it did: the dark caption lies over both objects in row 1, so the stage seems to hold just the blue shell. On a full stage it covers six of that row's eight objects, and half of the other two.
+   - Other sizes: it covers 55% of the red shell's height at 960 by 950, which is half of a common monitor. It covers 69% at 932 by 430, 41% at 1024 by 768 and 46% at 1280 by 600. The shell is clear at 896 by 700 and at 1366 by 657. These figures will vary with the font.
+2. **In a high-contrast theme, the ending doesn't show the secrets that you missed.**
+   - Input: turn on forced colors, as Windows' contrast themes do, and finish a season with some of his secrets not ticked.
+   - The right answer: all ten are marked. The page says "They're all in your notes now" and "The dark boxes show what he really wanted."
+   - What it did: only the ones that were ticked are marked. A true box that wasn't ticked looks just like a false one, in both the dark and the light theme. The bars in the chart of her visits are invisible too.
+
+### For the owner to decide
+
+- **A move's number can sit on an object that it didn't move.** This is the blemish that was mended for trades. Put a small green shell in far left row 2, spot 1, and a medium blue shell in far right row 2, spot 1. He throws out the green one and moves the blue one into its spot. The 1 is then on the blue shell, with a track from there to the heap.
+- **"Replace 1 wilted" can rub out a track.** Put a large yellow flower that has been out two nights in far left row 1, spot 1, and a small blue shell in far right row 4, spot 2. He trades them, and replacing the flower removes the track, though "Put it back my way" counts the stage as unchanged.
+- **On day 9, anything wilted displaces the warning that it's the last chance to help.** The line under the stage speaks only of wilting, until you replace it. A player who keeps wilted decoys never sees the warning.
+- **The ending isn't announced.** After the last night, the keyboard's focus falls to the page's body. "She stays!" or "She flies on" is outside the regions that a screen reader reads out as they change, so they give the end of the season but not its result. No real screen reader was tried.
