@@ -1,6 +1,9 @@
+import json
 import test_tabs { BoundingBox, BrowserTab, css, wait }
 import ./browsing { name_at, open_season }
-import ./rules/samples { item, season_of }
+import ./game
+import ./rules/samples { corner, item, season_of }
+import ./rules/season { Season }
 
 with test_tabs
 
@@ -21,12 +24,23 @@ fn watch_until_dawn(tab: BrowserTab) {
   while tab.is_visible(skip) { wait(50ms) }
 }
 
-// Clicks the middle of a part of the window, whatever is there now.
-fn click_in(tab: BrowserTab, box: BoundingBox) {
+type Press = click | tap
+
+// Presses a part of the window, whatever is there now. `across` goes from 0 at its left to 1.
+fn press_in(tab: BrowserTab, box: BoundingBox, across: F64 = 0.5, press: Press = :click) {
   page = tab.bounding_box(css("main"))
-  tab.point_at(css("main"), box.x + box.width / 2.0 - page.x, box.y + box.height / 2.0 - page.y)
-  tab.pointer_down()
-  tab.pointer_up()
+  (x, y) = (box.x + box.width * across - page.x, box.y + box.height * 0.75 - page.y)
+  match press {
+    :click => {
+      tab.point_at(css("main"), x, y)
+      tab.pointer_down()
+      tab.pointer_up()
+    }
+    :tap => {
+      tab.finger_down(css("main"), x, y)
+      tab.finger_up()
+    }
+  }
 }
 
 fn flowers(tab: BrowserTab) -> List<Text> { [name_at(tab, 0), name_at(tab, 2)] }
@@ -36,9 +50,9 @@ const wilted: List<Text> = ["wilted small blue flower", "wilted small white flow
 test "a double click on skipping replaces nothing, and one press a second later does" {
   tab = open_third_night(each(1280, 390))
   button = tab.bounding_box(skip)
-  click_in(tab, button)
+  press_in(tab, button)
   wait(150ms)
-  click_in(tab, button)
+  press_in(tab, button)
   expect tab.is_visible("Day 4 of 10") and flowers(tab) == wilted
   expect tab.is_visible("Replace 2 wilted")
 
@@ -52,6 +66,40 @@ test "a click just after the night has ended by itself replaces nothing" {
   button = tab.bounding_box(skip)
   watch_until_dawn(tab)
   wait(100ms)
-  click_in(tab, button)
+  press_in(tab, button)
   expect tab.is_visible("Day 4 of 10") and flowers(tab) == wilted
+}
+
+// In the morning a flower will have wilted, and there will be a move to put back.
+fn busy_evening(day: Int) -> Season {
+  var season = season_of([(0, item(:small, :blue, :flower)), (1, item(:small, :blue, :shell))])
+  while season.day() < day {
+    if season.day() <= day - 2 { season.freshen(0) }
+    season.end_day()
+  }
+
+  season.rearrange(1, corner)
+  season
+}
+
+test "for half a second after dawn, no press where the button was changes the game" {
+  set_time_limit(240s)
+
+  // The page has three layouts, which meet at 896 and 992 pixels. Night 9 brings the ending.
+  (width, day) = (each(320, 896, 897, 992, 993, 1920), each(3, 9))
+  (is_watched, press) = each((false, Press.click), (true, Press.tap))
+  var morning = busy_evening(day)
+  tab = open_season(morning)
+  morning.end_day()
+  tab.resize(width, 800)
+  tab.click("Let night fall")
+  tab.hover(skip)
+  button = tab.bounding_box(skip)
+  if is_watched { watch_until_dawn(tab) } else { tab.click(skip) }
+
+  for across in [0.02, 0.25, 0.5, 0.75, 0.98] {
+    wait(100ms)
+    press_in(tab, button, across: across, press: press)
+    expect tab.stored(:local, "bowerbird") == json.encode(game.Save(morning))
+  }
 }
