@@ -45,6 +45,10 @@ He gives four colors a wedge each, and can't stand the fifth. Each row has a siz
 - A trade has one number and one sentence, which names the earlier spot first, and the field notes tally both objects. He carries the earlier object over, and the other slides back, as when you drop one on another. Its track has an arrow at each end, and is rubbed out when you change what's at either.
 - The number is on the track, and never covers the middle of a spot.
 
+### Skipping the night
+
+- Skipping gives the same morning as watching. "Replace N wilted" appears where "Skip to dawn" was, so it ignores clicks and taps for 0.8 seconds after dawn. The keyboard can press it at once.
+
 ### Putting it back
 
 - "Put it back my way" is offered on days 2 to 9, if he made a move last night, whenever each place on the stage and the leaf has the kind, color and size that he left there. Age and the basket don't matter. It isn't offered while a night is acted out.

@@ -27,7 +27,7 @@ view Buttons() {
     if game.is_night {
       <button on.click={game.skip_to_dawn()}>"Skip to dawn"</button>
     } else if @wilted > 0 {
-      <button on.click={game.replace_wilted()}>
+      <button on.click={if not is_stray(event) { game.replace_wilted() }}>
         <Icon name={icons.flower_2}/>"Replace {@wilted} wilted"
       </button>
     }
@@ -41,6 +41,10 @@ view Buttons() {
     </button>
   </div>
 }
+
+// At dawn, replacing takes the place of skipping, so a click or a tap just then was meant to skip.
+// A key's click, whose count is 0, can't have missed.
+fn is_stray(click: PointerEvent) -> Bool { game.is_daybreak and click.click_count > 0 }
 
 fn put_back() {
   hand.let_go()

@@ -9,6 +9,9 @@ import ./rules/season { Season }
 // stage.css gives the bird a little less than this to get anywhere.
 const beat_length = 850ms
 
+// This outlasts a double click that begins half a second after dawn.
+const daybreak_length = 800ms
+
 pub type Save {
   pub readonly season: Season,
   pub readonly guesses: List<Guess> = [],
@@ -39,6 +42,7 @@ task save_first_season {
 var playing: Playback? = none
 
 pub live is_night = @playing is not none
+pub live is_daybreak = break_day.running
 
 // While a night is being acted out, the page doesn't give away how it ends.
 pub live current = @playing?.evening else @known.season
@@ -106,7 +110,14 @@ pub action spend_night() {
     await sleep(beat_length)
   }
 
+  break_day()
+}
+
+action break_day() {
+  restart if running
+
   @playing = none
+  await sleep(daybreak_length)
 }
 
 // Another tab can go on to another bird in the middle of a night.
@@ -118,5 +129,5 @@ task stop_watching_old_bird {
 
 pub fn skip_to_dawn() {
   spend_night.stop()
-  @playing = none
+  if @is_night { break_day() }
 }

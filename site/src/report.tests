@@ -65,6 +65,7 @@ test "wilted flowers are counted, and can be replaced" {
   for _ in 0..3 { sleep_on_it(tab) }
 
   expect name_at(tab, 2) == "wilted small white flower" and tab.count(css(".piece .wilted")) == 2
+  wait(1s)
   tab.click("Replace 2 wilted")
   expect name_at(tab, 2) == "small white flower" and tab.count(css(".piece .wilted")) == 0
 }
@@ -76,6 +77,7 @@ test "a gift that wilts while he's busy is counted and replaced too" {
   for _ in 0..3 { sleep_on_it(tab) }
 
   expect name_at(tab, 32) == "wilted small blue flower"
+  wait(1s)
   tab.click("Replace 1 wilted")
   expect name_at(tab, 32) == "small blue flower"
 }

@@ -70,6 +70,26 @@ test "a click just after the night has ended by itself replaces nothing" {
   expect tab.is_visible("Day 4 of 10") and flowers(tab) == wilted
 }
 
+test "the keyboard can replace them at once, but not by pressing the same key twice" {
+  tab = open_third_night(1280)
+  tab.press_in(skip, "enter")
+  tab.press("enter")
+  expect flowers(tab) == wilted
+  tab.press_in("Replace 2 wilted", "enter")
+  expect flowers(tab) == ["small blue flower", "small white flower"]
+}
+
+test "a late double click replaces nothing, though its second half comes after half a second" {
+  tab = open_third_night(1280)
+  button = tab.bounding_box(skip)
+  watch_until_dawn(tab)
+  wait(400ms)
+  press_in(tab, button)
+  wait(300ms)
+  press_in(tab, button)
+  expect flowers(tab) == wilted
+}
+
 // In the morning a flower will have wilted, and there will be a move to put back.
 fn busy_evening(day: Int) -> Season {
   var season = season_of([(0, item(:small, :blue, :flower)), (1, item(:small, :blue, :shell))])
