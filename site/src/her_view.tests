@@ -1,5 +1,6 @@
-import test_tabs { css }
+import test_tabs { BoundingBox, css, role }
 import ./browsing { open_with }
+import ./rules/places { Place }
 import ./rules/samples { item }
 
 with test_tabs
@@ -36,4 +37,43 @@ test "nightfall brings back the stage, where he can be watched" {
   expect tab.is_visible("There's hardly anything to look at yet.")
   tab.click("Let night fall")
   expect tab.count(css(".stage.night")) == 1
+}
+
+fn holds(outer: BoundingBox, inner: BoundingBox) -> Bool {
+  // Layout rounds to a fraction of a pixel.
+  (across, down) = (inner.x - outer.x, inner.y - outer.y)
+  across > -0.1
+    and across + inner.width < outer.width + 0.1
+    and down > -0.1
+    and down + inner.height < outer.height + 0.1
+}
+
+test "the caption hides neither the front row nor the glow" {
+  set_time_limit(120s)
+  is_crowded = each(false, true)
+  tab = open_with(
+    if is_crowded {
+      List.filled_by(8, spot => (Place(spot), item(:large, :white, :shell)))
+    } else {
+      [
+        (3, item(:small, :white, :feather)),
+        (4, item(:small, :red, :shell)),
+        (24, item(:small, :blue, :shell)),
+      ]
+    }
+  )
+  tab.click("Her view")
+  expect tab.count(css(".sight")) == if is_crowded { 8 } else { 3 }
+  if not is_crowded {
+    expect tab.is_visible("Of all of it, he's proudest of the small white feather.")
+    expect tab.count(css(".sight:has(.tint-white) .halo")) == 1
+  }
+
+  for (wide, tall) in [(900, 700), (960, 950), (1024, 768), (1280, 600), (932, 430), (390, 800)] {
+    tab.resize(wide, tall)
+    (caption, panel) = (tab.bounding_box(css(".caption")), tab.bounding_box(role(:tabpanel)))
+    for sight in tab.bounding_boxes(css(".sight")) {
+      expect not sight.overlaps(caption) and holds(panel, sight)
+    }
+  }
 }
