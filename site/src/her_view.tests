@@ -1,7 +1,7 @@
 import test_tabs { BoundingBox, css, role }
-import ./browsing { open_with }
+import ./browsing { open_season, open_with }
 import ./rules/places { Place }
-import ./rules/samples { item }
+import ./rules/samples { item, on_day }
 
 with test_tabs
 
@@ -74,6 +74,30 @@ test "the caption hides neither the front row nor the glow" {
     (caption, panel) = (tab.bounding_box(css(".caption")), tab.bounding_box(role(:tabpanel)))
     for sight in tab.bounding_boxes(css(".sight")) {
       expect not sight.overlaps(caption) and holds(panel, sight)
+    }
+  }
+}
+
+type Across = Int where 320 <= it <= 2560
+type Down = Int where 320 <= it <= 1440
+
+test "in any window, every caption is whole and outside every picture" (wide: Across, tall: Down) {
+  set_time_limit(120s)
+  tab = open_season(on_day(6, 1))
+
+  // Drawn numbers lean toward the ends of their ranges, so this always tries a middling size too.
+  for (across, down) in [(wide, tall), (900 + wide % 400, tall)] {
+    tab.resize(across, down)
+    tab.click("Her view")
+    panel = tab.bounding_box(role(:tabpanel))
+    (caption, picture) = (tab.bounding_box(css(".caption")), tab.bounding_box(css(".scene")))
+    expect not caption.overlaps(picture) and holds(panel, caption) and holds(panel, picture)
+    expect picture.width > 0.75 * panel.width
+
+    for outlook in ["Young males", "Diary"] {
+      tab.click(outlook)
+      pictures = tab.bounding_boxes(css("figure svg"))
+      expect tab.bounding_boxes(css("figcaption")).all(it => not pictures.any(p => p.overlaps(it)))
     }
   }
 }
