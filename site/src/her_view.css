@@ -1,20 +1,17 @@
-.frame { position: relative }
 .sunlight { filter: blur(60px); opacity: .75 }
 .twigs { fill: none; stroke-linecap: round }
 .halo { fill: #fff6c9; filter: blur(1.6px); opacity: .75 }
 
 .caption {
-  position: absolute;
-  inset: auto 12% .6rem;
   display: grid;
   margin: 0;
   padding: .35rem .8rem;
-  border-radius: 10px;
   font: italic 1.02rem/1.3 var(--font-heading);
   text-align: center;
-  background: #141d16d9;
 }
 
-@media (max-width: 56rem) {
-  .caption { position: static; background: none }
+/* Here the tab's height is fixed, so the picture shrinks to leave the caption the room it needs. */
+@media (width > 56rem) {
+  .frame { display: grid; grid-template-rows: minmax(50%, 1fr) auto; height: 100% }
+  .frame .scene { justify-self: center; width: auto; height: 100%; aspect-ratio: 4 / 3 }
 }

@@ -78,26 +78,26 @@ test "the caption hides neither the front row nor the glow" {
   }
 }
 
-type Across = Int where 320 <= it <= 2560
-type Down = Int where 320 <= it <= 1440
-
-test "in any window, every caption is whole and outside every picture" (wide: Across, tall: Down) {
+test "in any window, every caption is whole and outside every picture" {
   set_time_limit(120s)
+  outlook = each("Her view", "Young males", "Diary")
   tab = open_season(on_day(6, 1))
+  tab.click(outlook)
 
-  // Drawn numbers lean toward the ends of their ranges, so this always tries a middling size too.
-  for (across, down) in [(wide, tall), (900 + wide % 400, tall)] {
-    tab.resize(across, down)
-    tab.click("Her view")
-    panel = tab.bounding_box(role(:tabpanel))
-    (caption, picture) = (tab.bounding_box(css(".caption")), tab.bounding_box(css(".scene")))
-    expect not caption.overlaps(picture) and holds(panel, caption) and holds(panel, picture)
-    expect picture.width > 0.75 * panel.width
+  // The layout changes between 896 and 897 pixels, and the picture stops growing at 1,012 high.
+  for wide in [320, 600, 896, 897, 992, 1100, 1366, 2560] {
+    for tall in [320, 700, 850, 1440] {
+      tab.resize(wide, tall)
+      captions = tab.bounding_boxes(css(".caption, figcaption"))
+      pictures = tab.bounding_boxes(css(".scene, figure svg"))
+      expect not captions.any(caption => pictures.any(picture => picture.overlaps(caption)))
 
-    for outlook in ["Young males", "Diary"] {
-      tab.click(outlook)
-      pictures = tab.bounding_boxes(css("figure svg"))
-      expect tab.bounding_boxes(css("figcaption")).all(it => not pictures.any(p => p.overlaps(it)))
+      // The other tabs are lists, which may scroll.
+      if outlook == "Her view" {
+        panel = tab.bounding_box(role(:tabpanel))
+        expect holds(panel, captions[0]) and holds(panel, pictures[0])
+        expect pictures[0].width > 0.75 * panel.width
+      }
     }
   }
 }
