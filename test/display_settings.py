@@ -1,0 +1,76 @@
+#!/usr/bin/env -S python3 -B
+"""Looks at the page's own pixels in a high-contrast theme."""
+import signal
+from support.chromium import open_tab
+
+SECRETS = [
+    "blue goes far left", "white goes left", "red goes right", "yellow goes far right",
+    "green goes on the heap", "small goes in row 1", "medium goes in row 2", "medium goes in row 3",
+    "large goes in row 4", "he treasures feathers",
+]
+
+
+def first_morning(wishes):
+    """The bird has the sample taste, and a small blue shell in far left row 1, spot 1."""
+    shell = {"id": 0, "look": {"kind": "shell", "color": "blue", "bulk": "small"}, "nights_out": 0}
+    return {"season": {
+        "seed": 1,
+        "taste": {"colors": ["blue", "white", "red", "yellow"], "slope": "even", "treasure": "feather"},
+        "ground": {"places": [shell] + [None] * 39},
+        "nights": [],
+        "heap": [],
+        "apprentices": [{"who": who, "visits": [], "practice": [None] * 32} for who in ["pip", "tuck", "wisp"]],
+        "next_id": 1,
+        "wishes": [{"spot": spot, "color": "blue"} for spot in wishes],
+    }}
+
+
+def play_to_the_end(tab, save):
+    tab.open_save(save)
+    tab.click("white goes left")
+    tab.click("blue goes right")
+    for day in range(2, 11):
+        tab.click("Let night fall")
+        tab.click("Skip to dawn")
+        tab.wait_until("text => document.querySelector('.day').innerText == text", f"Day {day} of 10")
+
+
+def luminance(color):
+    linear = [c / 12.92 if c <= 0.04045 else ((c + 0.055) / 1.055) ** 2.4 for c in (n / 255 for n in color)]
+    return 0.2126 * linear[0] + 0.7152 * linear[1] + 0.0722 * linear[2]
+
+
+def stands_out(one, other):
+    """WCAG asks for a contrast of 3 to 1 in a picture."""
+    dark, light = sorted([luminance(one), luminance(other)])
+    return (light + 0.05) / (dark + 0.05) >= 3
+
+
+def inside(box):
+    return {"x": box["x"] + 3, "y": box["y"] + 3, "width": box["width"] - 6, "height": box["height"] - 6}
+
+
+def check_the_ending(tab):
+    play_to_the_end(tab, first_morning(wishes=[27, 28, 29, 30, 31]))
+    boxes = dict(zip(tab.attributes(".box", "title"), map(inside, tab.boxes(".box"))))
+    colors = {title: tab.colors(box) for title, box in boxes.items()}
+    paper = colors["red goes left"][0]
+    marked = [title for title in boxes if stands_out(colors[title][0], paper)]
+    assert sorted(marked) == sorted(SECRETS), f"the marked boxes are {marked}"
+    assert tab.texts(".notebook header p") == ["The filled boxes show what he really wanted."]
+
+    # He never moved, so there's no tally, and only a tick or a cross can be in a box.
+    ticked = ["white goes left", "blue goes right"]
+    for title in ticked + ["red goes right", "red goes left"]:
+        has_sign = any(stands_out(color, colors[title][0]) for color in colors[title])
+        assert has_sign == (title in ticked), title
+
+    assert tab.attributes(".bar", "title") == ["10 s"] * 9
+    assert all(stands_out(tab.colors(bar)[0], paper) for bar in tab.boxes(".bar")), "a bar can't be seen"
+
+
+signal.alarm(300)
+with open_tab() as tab:
+    for scheme in ["light", "dark"]:
+        tab.set_media({"forced-colors": "active", "prefers-color-scheme": scheme})
+        check_the_ending(tab)
