@@ -69,8 +69,37 @@ def check_the_ending(tab):
     assert all(stands_out(tab.colors(bar)[0], paper) for bar in tab.boxes(".bar")), "a bar can't be seen"
 
 
+# Forced colors wipe out backgrounds, so this finds whatever is nothing but a patch of color.
+MARK_PATCHES = """() => document.querySelectorAll('main *').forEach(it => {
+  const is_painted = !getComputedStyle(it).backgroundColor.startsWith('rgba')
+  if (is_painted && !it.innerText && !it.matches('button')) it.dataset.patch = it.className
+})"""
+
+HIDE_PATCH = "(i, is_hidden) => document.querySelectorAll('[data-patch]')[i].style.opacity = is_hidden ? 0 : ''"
+
+
+def check_every_patch(tab, theme):
+    tab.set_media({})
+    play_to_the_end(tab, first_morning(wishes=[0, 28, 29, 30, 31]))
+    tab.call(MARK_PATCHES)
+    names = tab.attributes("[data-patch]", "data-patch")
+    assert {"bar", "wished"} <= set(names), names
+
+    tab.set_media(theme)
+    lost = set()
+    for i, box in enumerate(tab.boxes("[data-patch]")):
+        shown = tab.colors(box)[0]
+        tab.call(HIDE_PATCH, i, True)
+        if tab.colors(box)[0] == shown:
+            lost.add(names[i])
+        tab.call(HIDE_PATCH, i, False)
+    assert not lost, f"these can't be seen: {sorted(lost)}"
+
+
 signal.alarm(300)
 with open_tab() as tab:
     for scheme in ["light", "dark"]:
-        tab.set_media({"forced-colors": "active", "prefers-color-scheme": scheme})
+        theme = {"forced-colors": "active", "prefers-color-scheme": scheme}
+        check_every_patch(tab, theme)
+        tab.set_media(theme)
         check_the_ending(tab)
