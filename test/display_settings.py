@@ -1,6 +1,6 @@
 #!/usr/bin/env -S python3 -B
-"""Looks at the page's own pixels in a high-contrast theme."""
-import signal
+"""Looks at the page's own pixels in a high-contrast theme, and at its layout in other fonts."""
+import itertools, signal
 from support.chromium import open_tab
 
 SECRETS = [
@@ -57,7 +57,7 @@ def check_the_ending(tab):
     paper = colors["red goes left"][0]
     marked = [title for title in boxes if stands_out(colors[title][0], paper)]
     assert sorted(marked) == sorted(SECRETS), f"the marked boxes are {marked}"
-    assert tab.texts(".notebook header p") == ["The filled boxes show what he really wanted."]
+    assert tab.texts(".notebook header") == ["Field notes\n\nThe filled boxes show what he really wanted."]
 
     # He never moved, so there's no tally, and only a tick or a cross can be in a box.
     ticked = ["white goes left", "blue goes right"]
@@ -96,6 +96,18 @@ def check_every_patch(tab, theme):
     assert not lost, f"these can't be seen: {sorted(lost)}"
 
 
+def check_the_caption(tab):
+    tab.set_media({})
+    tab.open_save(first_morning(wishes=[27, 28, 29, 30, 31]))
+    tab.click("Her view")
+    tab.wait_until("() => !!document.querySelector('.caption')")
+    for width, font in itertools.product([390, 900, 1280], ["9px serif", "24px monospace", "36px sans-serif"]):
+        tab.resize(width, 700)
+        tab.call("font => document.querySelector('.caption').style.font = font", font)
+        picture, caption = tab.boxes(".scene, .caption")
+        assert picture["height"] > 150 and caption["top"] >= picture["bottom"], (width, font)
+
+
 signal.alarm(300)
 with open_tab() as tab:
     for scheme in ["light", "dark"]:
@@ -103,3 +115,4 @@ with open_tab() as tab:
         check_every_patch(tab, theme)
         tab.set_media(theme)
         check_the_ending(tab)
+    check_the_caption(tab)

@@ -10,3 +10,8 @@ small { position: absolute; inset: 100% 0 auto; font-size: .68rem; text-align: c
 .bar.enough { background: var(--gold) }
 .wished { background: var(--wished) }
 .share { color: var(--wished) }
+
+@media (forced-colors: active) {
+  .bar, .bar.enough { forced-color-adjust: none; background: CanvasText }
+  .wished { border-inline: 2px solid CanvasText }
+}

@@ -32,6 +32,7 @@ test "a well kept stage wins her, and the notebook is marked against his real ta
   expect tab.is_visible("She stays!") and tab.count(css(".bride")) == 1
   expect tab.is_visible("You granted 5 of her 5 wishes.")
   expect tab.is_visible("You worked out 3 of his 10 secrets. They're all in your notes now.")
+  expect tab.texts(css(".notebook header p")) == ["The dark boxes show what he really wanted."]
   expect tab.count(css(".truth")) == 10 and tab.count(css(".mistake")) == 1
   expect tab.count(css(".truth[title='medium goes in row 3']")) == 1
   expect tab.is_disabled(css(".truth[title='red goes right']"))

@@ -35,6 +35,16 @@ small { font-size: .75rem; text-align: center; white-space: nowrap; color: var(-
 .box.mistake { background: #eeb9a6 }
 .box.mistake[aria-pressed="true"]::after { content: "✗" }
 .tally { font-size: .8rem; font-weight: 700; line-height: 1; letter-spacing: 1px }
+.forced-only { display: none }
+
+/* A true box is filled with the color of the theme's text, which may be a light one. */
+@media (forced-colors: active) {
+  .dot { forced-color-adjust: none; border-color: CanvasText }
+  .box.truth { forced-color-adjust: none; border-color: CanvasText; background: CanvasText; color: Canvas }
+  .box.mistake { border-color: CanvasText; background: Canvas; color: CanvasText }
+  .forced-only { display: block }
+  .unforced-only { display: none }
+}
 
 @media (pointer: coarse) {
   .box { min-height: 2.25rem }

@@ -10,7 +10,8 @@ pub view Notebook() {
     <header>
       <h2>"Field notes"</h2>
       if game.current.is_over() {
-        <p>"The dark boxes show what he really wanted."</p>
+        <p class="unforced-only">"The dark boxes show what he really wanted."</p>
+        <p class="forced-only">"The filled boxes show what he really wanted."</p>
       } else {
         <p>
           "Strokes tally his moves, though he'll compromise if the best spot is taken. " "Tick a guess to chalk it on the stage."

@@ -88,6 +88,7 @@ class Tab:
         return self.call("css => [...document.querySelectorAll(css)].map(it => it.getBoundingClientRect().toJSON())", selector)
 
     def picture(self, box):
+        self.call("() => document.getAnimations().forEach(it => it instanceof CSSTransition && it.finish())")
         clip = {side: round(box[side]) for side in ["x", "y", "width", "height"]}
         return self.send("Page.captureScreenshot", clip={**clip, "scale": 1})["data"]
 
