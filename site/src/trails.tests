@@ -1,16 +1,17 @@
 import test_tabs { BrowserTab, css }
 import ./browsing { distance, open_with, place, sleep_on_it }
-import ./rules/places { stage_size }
+import ./rules/places { Place, basket_start, stage_size }
 import ./rules/samples { item }
+import ./rules/season { Season }
 
 fn between(a: Point, b: Point, share: F64) -> Point {
   a.shifted((b.x - a.x) * share, (b.y - a.y) * share)
 }
 
-// This traces the curve its own way, and not by Curve.at.
-fn is_on(curve: Curve, point: Point) -> Bool {
+// This traces the curve its own way, and not by Track.at.
+fn is_on(track: Track, point: Point) -> Bool {
   List.filled_by(501, i => F64(i) / 500.0).any(share => {
-    (near, far) = (between(curve.start, curve.bend, share), between(curve.bend, curve.end, share))
+    (near, far) = (between(track.start, track.bend, share), between(track.bend, track.end, share))
     between(near, far, share).distance_to(point) < 1.0
   })
 }
@@ -20,10 +21,10 @@ fn is_off_every_spot(point: Point) -> Bool {
   places.all().all(spot => plan.point_of(spot).distance_to(point) > 32.0)
 }
 
-fn drawn_track(tab: BrowserTab, number: Int) -> Curve {
+fn drawn_track(tab: BrowserTab, number: Int) -> Track {
   path = tab.attribute(css(".trail:nth-child({number}) .track"), "d") else panic("there's no track")
   n = path.replace("M", "").replace("Q", " ").words().list().filter_map(it => it.to_float())
-  Curve {
+  Track {
     start: Point { x: n[0], y: n[1] },
     bend: Point { x: n[2], y: n[3] },
     end: Point { x: n[4], y: n[5] },
@@ -51,6 +52,32 @@ test "every trade's number is on its track, off its arrows, and far from the mid
       expect badge.distance_to(track.start) > 25.0 and badge.distance_to(track.end) > 25.0
       expect is_off_every_spot(badge)
     }
+  }
+}
+
+// A number's radius is 12.
+fn expect_readable(tracks: [Track]) {
+  numbers = place_numbers(tracks)
+  expect numbers.size == tracks.size
+  for i, number in numbers {
+    expect is_on(tracks[i], number) and numbers[..i].all(other => other.distance_to(number) > 24.0)
+    expect not tracks[i].is_trade or is_off_every_spot(number)
+  }
+}
+
+test "all season long, each move's number is on its own track and clear of the others" (
+  seed: u32,
+  days: [[Place; 6]; 9],
+) {
+  var season = Season(seed)
+  for targets in days {
+    for slot, target in targets { season.rearrange(basket_start + slot, target) }
+
+    heap_size = season.heap.size
+    season.end_day()
+    night = season.nights[season.nights.size - 1]
+    trips = playback.trips(night, heap_size)
+    expect_readable(List.filled_by(trips.size, i => track_of(night.moves[i], trips[i])))
   }
 }
 
