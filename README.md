@@ -45,6 +45,11 @@ He gives four colors a wedge each, and can't stand the fifth. Each row has a siz
 - A trade has one number and one sentence, which names the earlier spot first, and the field notes tally both objects. He carries the earlier object over, and the other slides back, as when you drop one on another. Its track has an arrow at each end, and is rubbed out when you change what's at either.
 - The number is on the track, and never covers the middle of a spot.
 
+### His tracks
+
+- Each track has its own number on it, drawn over all the tracks, and no two numbers overlap. A plain move's is at the start of its track, unless it has to make room for another. Rubbing out a track doesn't move the other numbers.
+- Every night has room for that. Where three short tracks crowd together, a number may lie on part of an arrow or on the rim of a large object.
+
 ### Skipping the night
 
 - Skipping gives the same morning as watching. "Replace N wilted" appears where "Skip to dawn" was, so it ignores clicks and taps for 0.8 seconds after dawn. The keyboard can press it at once.
@@ -91,6 +96,7 @@ A few more are proved outside rules/.
 
 - While a night is acted out, nothing leaves the heap (playback.stet).
 - The list of objects to draw leaves out nothing on the ground or the heap (pieces.stet).
+- A night's tracks get one number each, and no two overlap (trails.stet). That's checked on every call, by a search that would give up if there were no room. It's only tested that there always is.
 - No saved guess repeats or contradicts another (game.stet). Deciding which guesses clash is only tested.
 - Starting over leaves an unfinished season only after you've said yes (app.stet). It's only tested that no other control begins a season.
 - All saving goes through one function, `game.change` (app.stet). It's only tested that this leaves alone a game that you haven't seen.
@@ -108,7 +114,7 @@ A save can be edited by hand, so it's checked against the claims on its types, a
 - That wishes vary between seasons and can be for any other color, and his order among equal moves that aren't trades.
 - Which object he's proudest of, and the field notes.
 - The balance, on eight seasons, in which a player who knows his taste and keeps him busy wins, and one who just fills the stage loses. Measured once on 1,000 seasons, the first won 985 and the second none. One who knew his taste but ignored her won 23.
-- That a trade's number is on its track and off the middle of every spot, for all 496 pairs of spots. That's one trade at a time, and two trades' numbers can cover each other (see REVIEWS.md).
+- That each number is on its track, that a trade's is off the middle of every spot, for all 496 pairs of spots, and that any three moves leave room for their numbers.
 - The button for putting things back: that it's withheld in the night, rubs out his tracks, lets go, leaves your guesses alone, keeps the keyboard's place and fits a phone.
 - The page: that each control calls the right rule, saving, two tabs at once, touch screens of several sizes, that saves from earlier versions still load with their history, what it says of wishes, and the figures, lists and drawings. No test sees the animation, though a trade's glide was measured once in Chromium.
 

@@ -26,9 +26,9 @@ test "dawn lists his corrections, and the stage shows them" {
   ]
   expect name_at(tab, 24) == "large blue shell" and name_at(tab, 7) == "empty"
   expect tab.count(css(".piece.discarded .tint-green")) == 1
-  expect tab.texts(css(".trail")) == ["1", "2", "3"]
+  expect tab.texts(css(".move-number")) == ["1", "2", "3"]
   carry(tab, 34, 7)
-  expect tab.texts(css(".trail")) == ["1", "2"]
+  expect tab.texts(css(".move-number")) == ["1", "2"]
 }
 
 test "he says so when he has nothing to correct" {
@@ -106,7 +106,7 @@ test "a trade is acted out, with both objects moving as he carries the first" {
 test "a trade's track has one number and an arrow to each spot, until either is changed" {
   tab = open_trade()
   sleep_on_it(tab)
-  expect tab.texts(css(".trail")) == ["1"] and tab.count(css(".trail .arrow")) == 2
+  expect tab.texts(css(".move-number")) == ["1"] and tab.count(css(".trail .arrow")) == 2
   expect distance(tab, css(".track + .arrow"), place(0)) < 45.0
   expect distance(tab, css(".arrow + .arrow"), place(31)) < 45.0
   carry(tab, 34, each(0, 31))
@@ -167,7 +167,7 @@ test "the last dawn lists his corrections too" {
   gift = evening.ground.at(32) else panic("the basket was empty")
   tab = open_season(evening)
   sleep_on_it(tab)
-  expect tab.is_visible("She flies on") and tab.texts(css(".trail")) == ["1"]
+  expect tab.is_visible("She flies on") and tab.texts(css(".move-number")) == ["1"]
   expect tab.count(css(".report li"), showing: gift.name()) == 1
 }
 

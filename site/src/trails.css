@@ -1,4 +1,4 @@
-.trail { animation: reveal 1.2s ease-out }
+.trail, .move-number { animation: reveal 1.2s ease-out }
 .ghost-item { opacity: .3 }
 .track { fill: none; stroke: var(--cream); stroke-width: 3.5; stroke-dasharray: 1 9; stroke-linecap: round }
 .arrow, circle { fill: var(--cream) }

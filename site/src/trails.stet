@@ -10,25 +10,32 @@ import ./rules/places
 
 const badge_radius = 12.0
 
+// How close the middle of a number may come to that of another, and to the tip of its own arrow.
+const badge_spacing = 25.0
+const arrow_room = 25.0
+
+// How far a number may reach over an arrow, or toward a spot, at each try to fit them all in.
+const squeezes = [0.0, 4.0, 8.0, 12.0]
+
 pub view Trails() {
   if game.was_put_back { return }
 
   night = game.current.nights.last() else return
   trips = playback.trips(night, game.current.heap.size - night.rejected().size)
-
   tracks = List.filled_by(trips.size, i => track_of(night.moves[i], trips[i]))
+
+  // A track is rubbed out when the player covers its start. A trade's starts at both ends.
+  shown = List.filled_by(tracks.size, i => i).filter(i => {
+    night.moves[i].legs().all(leg => game.ground.at(leg.from)?.id == night.dawn().at(leg.from)?.id)
+  })
+
+  // Rubbing one out doesn't move the other numbers, and no track is drawn over a number.
   numbers = place_numbers(tracks)
 
-  for i, move in night.moves key i {
-    // A track is rubbed out when the player covers its start. A trade's starts at both ends.
-    is_covered =
-      move.legs().any(leg => game.ground.at(leg.from)?.id != night.dawn().at(leg.from)?.id)
-    if is_covered { continue }
-    <g class="trail">
-      <Trail move={move} track={tracks[i]}/>
-      <Badge at={numbers[i]} number={i + 1}/>
-    </g>
+  for i in shown {
+    <g class="trail"><Trail move={night.moves[i]} track={tracks[i]}/></g>
   }
+  for i in shown { <Badge at={numbers[i]} number={i + 1}/> }
 }
 
 view Trail(move: Move, track: Track) {
@@ -52,7 +59,7 @@ view Arrow(from: Point, tip: Point) {
 }
 
 view Badge(at: Point, number: Int) {
-  <g transform="translate({at.pair()})">
+  <g class="move-number" transform="translate({at.pair()})">
     <circle r={badge_radius}/><text dy="5.5">"{number}"</text>
   </g>
 }
@@ -89,17 +96,52 @@ fn Track.at(self, share: F64) -> Point {
   Point { x: a * @start.x + b * @bend.x + c * @end.x, y: a * @start.y + b * @bend.y + c * @end.y }
 }
 
-// Returns where each track's number goes.
+// Returns where each track's number goes. Where they're crowded, the numbers come a little closer
+// to the spots and the arrows, and never to each other.
 fn place_numbers(tracks: [Track]) -> List<Point> {
-  tracks.map(track => if track.is_trade { track.badge_point() } else { track.start })
+  claim result.size == tracks.size and are_apart(result)
+
+  for squeeze in squeezes {
+    if spread(tracks.map(track => track.berths(squeeze)), []) is some(points) { return points }
+  }
+
+  panic("the tightest squeeze has room for any night")
 }
 
-// A number on an object would seem to belong to it. So it slides from the middle of the track until
-// it's clear of them all, or else to where there's most room. It stops short of the arrows.
-fn Track.badge_point(self) -> Point {
+spec fn are_apart(points: [Point]) -> Bool {
+  every later in 0..points.size {
+    every earlier in 0..later { points[earlier].distance_to(points[later]) >= 25.0 }
+  }
+}
+
+// Gives each number that isn't yet placed the first of its berths that leaves room for the rest.
+fn spread(berths: [List<Point>], placed: [Point]) -> List<Point>? {
+  claim if are_apart(placed) and placed.size <= berths.size and result is some(points) {
+    points.size == berths.size and are_apart(points)
+  }
+
+  choices = berths.get(placed.size) else return placed
+  for point in choices {
+    is_free = placed.all(other => other.distance_to(point) >= badge_spacing)
+    if is_free and spread(berths, placed + [point]) is some(points) { return points }
+  }
+
+  none
+}
+
+// Returns where this track's number can go, with the best first. A plain move's belongs at its
+// start. Anywhere else, a number on an object would seem to belong to it. So it slides from the
+// middle of the track until it's clear of them all, or else to where there's most room. It stops
+// short of the arrows.
+fn Track.berths(self, squeeze: F64) -> List<Point> {
   steps = List.filled_by(31, i => i - 15).sorted_by(step => step.abs())
-  points = steps.map(step => @at(0.5 + 0.02 * F64(step)))
-  points.min_by(point => overlap_at(point)) else panic("there are points to choose from")
+  tips: List<Point> = if @is_trade { [@start, @end] } else { [@end] }
+  points = steps
+    .map(step => @at(0.5 + 0.02 * F64(step)))
+    .filter(point => overlap_at(point) < badge_radius + squeeze)
+    .filter(point => tips.all(tip => tip.distance_to(point) > arrow_room - squeeze))
+    .sorted_by(point => overlap_at(point))
+  if @is_trade { points } else { [@start] + points }
 }
 
 // Returns how far a number at this point would reach into a large object in the nearest place.
