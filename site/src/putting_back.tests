@@ -197,6 +197,26 @@ test "after a night of nothing but throwing out, a press only says why nothing c
   expect tab.has_text(css(".hint"), heap_note)
 }
 
+test "it isn't offered if all he did was throw something out" {
+  tab = open_with([(0, item(:small, :green, :shell))])
+  sleep_on_it(tab)
+  for _ in 0..2 {
+    expect tab.texts(css(".report li")) == ["He threw the small green shell on his heap."]
+    expect tab.is_visible("Day 2 of 10") and not tab.is_visible(button)
+    expect tab.count(css(".trail")) == 1
+    tab.reload()
+  }
+}
+
+test "it's offered after a throw and a move, and takes back only the move" {
+  tab = open_with([(8, item(:small, :green, :shell)), (14, item(:medium, :blue, :shell))])
+  sleep_on_it(tab)
+  expect laid_out(tab) == ["8: medium blue shell"]
+  tab.click(button)
+  expect laid_out(tab) == ["14: medium blue shell"] and not tab.is_visible(button)
+  expect tab.count(css(".discarded .tint-green")) == 1 and tab.has_text(css(".hint"), heap_note)
+}
+
 test "the keyboard can press it, and goes on from the same place among the buttons" {
   (key, neighbor) = each(("tab", "Let night fall"), ("shift+tab", "Replace 1 wilted"))
   tab = open_wilted_flower()
