@@ -86,6 +86,7 @@ test "all season long, a press does what the player would do by hand" (
     morning = copy season
     season.put_back()
     expect season.ground.places == put_back_by_hand(morning)
+    expect morning.can_put_back() == not season.ground.is_laid_out_like(morning.ground)
     expect season.nights == morning.nights and season.heap == morning.heap
     expect season.apprentices == morning.apprentices and season.taste == morning.taste
   }

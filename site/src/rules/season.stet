@@ -181,6 +181,9 @@ pub fn Season.put_back(edit self) {
   claim if not old @can_put_back() { identical(self, old self) }
   claim every place in 34..40 { @ground.at(place) == (old @ground).at(place) }
 
+  // Whenever it's offered, it moves something.
+  claim if old @can_put_back() { @ground != old @ground }
+
   // No object is gained, lost or made any fresher.
   claim every item: Item { @ground.places.has(item) == (old @ground).places.has(item) }
 
