@@ -8,10 +8,6 @@ It's a web page of HTML and SVG, written in Stet. Stet's pages are experimental,
     stet test           # runs the tests, some of them in Chromium
     stet prove          # proves the claims
 
-## A question for the owner
-
-**Should "Put it back my way" bring back what he threw out?** It was asked to take back all of last night's moves, but SPEC.md says that rejected objects remain on his heap. The heap's rule was kept, so a press takes back every other move, and green or wilted decoys can't be used twice. After a night when he only threw things out, the button is still offered, but has nothing to move.
-
 ## How to play
 
 - **Lay out the day's six finds.** Drag one, or tap it and then a spot, or use the arrow keys and Enter. Dropping one object on another trades them, and Escape lets go. What you put on the gift leaf he'll place himself, when he has a move to spare. What's left in the basket at dusk is gone by morning.
@@ -56,7 +52,7 @@ He gives four colors a wedge each, and can't stand the fifth. Each row has a siz
 
 ### Putting it back
 
-- "Put it back my way" is offered on days 2 to 9, if he made a move last night, whenever each place on the stage and the leaf has the kind, color and size that he left there. Age and the basket don't matter. It isn't offered while a night is acted out.
+- "Put it back my way" is offered on days 2 to 9, if one of last night's moves wasn't a throw, whenever each place on the stage and the leaf has the kind, color and size that he left there. Age and the basket don't matter. It isn't offered while a night is acted out.
 - A press lays out the stage and the leaf as they were at dusk. The place of anything that he threw out is left empty, and the page says why.
 - It goes by place, so a replacement, or any other object that looks the same, goes where the one that he left there would have gone. Each object keeps its age, and the basket is untouched.
 - It doesn't ask first, and is saved like any move. What you're holding is let go. All his tracks are rubbed out for the rest of the day, whatever you move next.
@@ -89,7 +85,7 @@ These hold for every taste and every arrangement, by the claims in site/src/rule
 - **Morning finds the stage and the leaf as he left them,** with the same objects, each a night older. What was in the basket is gone, and it has six new finds. On day 10 the basket is empty, and nothing has aged since she saw it.
 - **Flowers wilt after three nights and berries after four,** and nothing else does.
 - **Your changes do just what they say.** A move trades what's in two places. Replacing brings a fresh object of the same kind, color and size, and only for one that has wilted. Neither touches anything else, and once the season is over, nothing in it changes.
-- **Things can be put back on days 2 to 9,** exactly when he made a move last night and the stage and the leaf look as he left them. Afterward they look as they did at dusk, except for what he threw out. A replacement goes where the object that it replaced would have gone.
+- **Things can be put back on days 2 to 9,** exactly when one of last night's moves wasn't a throw and the stage and the leaf look as he left them. Afterward they look as they did at dusk, except for what he threw out. A replacement goes where the object that it replaced would have gone.
 - **Putting things back changes nothing else.** No object is gained, lost or made fresher, and the basket is untouched. His taste, the nights, the heap, her wishes and the young males stay as they were, so her stays do too, and he judges the result like any other layout.
 
 A few more are proved outside rules/.

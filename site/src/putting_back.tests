@@ -163,8 +163,8 @@ test "it's offered on day 9, but not on day 10 after three moves" {
   expect tab.count(css(".report li")) == 3 and not tab.is_visible(button)
 }
 
-test "what's being held is let go, even if nothing moves" {
-  tab = open_with(if each(true, false) { three_greens() } else { [(7, item(:large, :red, :cap))] })
+test "what's being held is let go" {
+  tab = open_with([(7, item(:large, :red, :cap))])
   sleep_on_it(tab)
   tab.click(place(34))
   expect tab.count(css(".held")) == 1
@@ -189,12 +189,11 @@ test "what he threw out stays on his heap, and the page says so for the rest of 
   expect not tab.has_text(css(".hint"), heap_note)
 }
 
-test "after a night of nothing but throwing out, a press only says why nothing came back" {
+test "it isn't offered after three throws" {
   tab = open_with(three_greens())
   sleep_on_it(tab)
-  tab.click(button)
   expect laid_out(tab) == [] and tab.count(css(".discarded")) == 3
-  expect tab.has_text(css(".hint"), heap_note)
+  expect not tab.is_visible(button) and not tab.has_text(css(".hint"), heap_note)
 }
 
 test "it isn't offered if all he did was throw something out" {

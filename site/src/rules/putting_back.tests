@@ -28,10 +28,10 @@ test "what he threw out stays on his heap, and the object that took its spot goe
   expect season.heap.map(it => it.name()) == ["small green shell"]
 }
 
-test "a night of nothing but throwing out leaves nothing to move" {
+test "a night of nothing but throwing out leaves nothing to put back" {
   var season = morning_after(three_greens())
   morning = copy season
-  expect season.can_put_back()
+  expect not season.can_put_back()
   season.put_back()
   expect season == morning
 }
@@ -82,7 +82,8 @@ test "all season long, a press does what the player would do by hand" (
       for place in places.all() { season.freshen(place) }
     }
 
-    expect season.can_put_back() == (season.nights.last()?.moves.size != 0)
+    night = season.nights[season.nights.size - 1]
+    expect season.can_put_back() == (night.moves.size > night.rejected().size)
     morning = copy season
     season.put_back()
     expect season.ground.places == put_back_by_hand(morning)

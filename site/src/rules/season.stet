@@ -166,12 +166,13 @@ pub fn Season.freshen(edit self, place: Place) {
 
 pub fn Season.can_put_back(self) -> Bool {
   claim result
-    == (2 <= @day() <= 9 and @nights[@day() - 2].moves.size > 0 and every place in 0..34 {
+    == (2 <= @day() <= 9 and @nights[@day() - 2].moves.any(move => move.to is not none) and every place in 0..34 {
       @ground.at(place)?.look == @nights[@day() - 2].dawn().at(place)?.look
     })
 
   night = @nights.last() else return false
-  not @is_over() and not night.moves.is_empty() and @ground.is_laid_out_like(night.dawn())
+  only_threw_out = night.moves.all(move => move.to is none)
+  not @is_over() and not only_threw_out and @ground.is_laid_out_like(night.dawn())
 }
 
 // Lays out the stage and the leaf as they were at dusk, but for what he threw out.
