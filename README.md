@@ -85,7 +85,7 @@ These hold for every taste and every arrangement, by the claims in site/src/rule
 - **Morning finds the stage and the leaf as he left them,** with the same objects, each a night older. What was in the basket is gone, and it has six new finds. On day 10 the basket is empty, and nothing has aged since she saw it.
 - **Flowers wilt after three nights and berries after four,** and nothing else does.
 - **Your changes do just what they say.** A move trades what's in two places. Replacing brings a fresh object of the same kind, color and size, and only for one that has wilted. Neither touches anything else, and once the season is over, nothing in it changes.
-- **Things can be put back on days 2 to 9,** exactly when one of last night's moves wasn't a throw and the stage and the leaf look as he left them. Afterward they look as they did at dusk, except for what he threw out. A replacement goes where the object that it replaced would have gone.
+- **Things can be put back on days 2 to 9,** exactly when one of last night's moves wasn't a throw and the stage and the leaf look as he left them. A press then always moves some object. Afterward they look as they did at dusk, except for what he threw out. A replacement goes where the object that it replaced would have gone.
 - **Putting things back changes nothing else.** No object is gained, lost or made fresher, and the basket is untouched. His taste, the nights, the heap, her wishes and the young males stay as they were, so her stays do too, and he judges the result like any other layout.
 
 A few more are proved outside rules/.

@@ -195,7 +195,7 @@ fn trades(taste: Taste, ground: Ground) -> List<Move> {
 }
 
 // Throwing out a fresh object of a color that he likes never improves anything, so he never does.
-proof fn keeps_what_he_likes(taste: Taste, ground: Ground, move: Move) {
+pub proof fn keeps_what_he_likes(taste: Taste, ground: Ground, move: Move) {
   require move.is_possible(ground) and move.to is none and not taste.dislikes(move.item)
   claim taste.score(move.applied_to(ground)) <= taste.score(ground)
 

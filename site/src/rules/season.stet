@@ -2,6 +2,7 @@
 import json { Json }
 import random
 import ./apprentices { Apprentice, Youngster, is_a_days_work }
+import ./charm
 import ./forage { Find }
 import ./ground { Display, Ground }
 import ./items { Item, Look, are_distinct }
@@ -166,9 +167,11 @@ pub fn Season.freshen(edit self, place: Place) {
 
 pub fn Season.can_put_back(self) -> Bool {
   claim result
-    == (2 <= @day() <= 9 and @nights[@day() - 2].moves.any(move => move.to is not none) and every place in 0..34 {
-      @ground.at(place)?.look == @nights[@day() - 2].dawn().at(place)?.look
-    })
+    == (2 <= @day() <= 9
+      and @nights[@day() - 2].moves.any(move => move.to is not none)
+      and every place in 0..34 {
+        @ground.at(place)?.look == @nights[@day() - 2].dawn().at(place)?.look
+      })
 
   night = @nights.last() else return false
   only_threw_out = night.moves.all(move => move.to is none)
@@ -209,6 +212,10 @@ pub fn Season.put_back(edit self) {
         }
       }
     }
+  }
+
+  proof if @can_put_back() {
+    charm.leaves_something_elsewhere(@taste, @nights[@nights.size - 1])
   }
 
   if @can_put_back() { @nights[@nights.size - 1].take_back(edit @ground) }
