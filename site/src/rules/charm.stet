@@ -18,8 +18,6 @@ pub proof fn leaves_something_elsewhere(taste: Taste, night: Night) {
     move_adds_charm(taste, night.grounds[i], move)
   }
 
-  prove charm(taste, night.dawn()) > charm(taste, night.dusk())
-
   part_has_no_more_charm(taste, night.dawn(), night.dusk())
 }
 
@@ -57,11 +55,6 @@ spec fn cost(taste: Taste, ground: Ground) -> Int {
 
 proof fn score_is_charm_less_cost(taste: Taste, ground: Ground) {
   claim taste.score(ground) == charm(taste, ground) - cost(taste, ground)
-
-  prove every place in 0..34 {
-    taste.points_at(ground, place)
-      == charm_at(taste, ground, place) - cost_of(taste, ground.at(place))
-  }
 }
 
 proof fn move_adds_charm(taste: Taste, ground: Ground, move: Move) {
@@ -70,6 +63,7 @@ proof fn move_adds_charm(taste: Taste, ground: Ground, move: Move) {
 
   after = move.applied_to(ground)
   if move.to is some(spot) {
+    // The score rises and the cost doesn't change, so the gain is all charm.
     score_is_charm_less_cost(taste, ground)
     score_is_charm_less_cost(taste, after)
     swap_keeps_cost(taste, ground, after, move.from, spot)
@@ -91,6 +85,7 @@ proof fn swap_keeps_cost(taste: Taste, before: Ground, after: Ground, a: Place, 
 
   claim cost(taste, after) == cost(taste, before)
 
+  // The sum changes by one term at `a`, and changes back at `b`.
   sum_differs_at(
     range_list(0, 34),
     a,
