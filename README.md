@@ -6,6 +6,7 @@ It's a web page of HTML and SVG, written in Stet. Stet's pages are experimental,
 
     stet run --watch    # serves it at http://127.0.0.1:8080, with Node 22.15 or later
     stet test           # runs the tests, some of them in Chromium
+    stet test --scripts # also tries high contrast and other fonts, with Python 3
     stet prove          # proves the claims
 
 ## How to play
@@ -68,6 +69,19 @@ He gives four colors a wedge each, and can't stand the fifth. Each row has a siz
 - Dawn's visitors see the stage as he left it, and things age just afterward. So a flower can be wilted on your stage, though it granted her wish that morning and is fresh in what Pip saw.
 - The ending counts the wishes that were granted. It counts the secrets that you worked out only if a guess is ticked.
 
+### What's shown
+
+- The caption of her view is under the picture, which shrinks to make room for it.
+- With forced colors, the ending fills the boxes of his ten secrets with the theme's text color, and calls them filled and not dark. Your ticks and crosses still show, and so do the chart's bars.
+
+### Known limits
+
+- The diary's pictures show only what was fresh.
+- A move's number can lie on an object that he later moved into that spot.
+- Replacing a wilted object can rub out a track.
+- On day 9, the line about wilting comes before the last-chance warning.
+- The season's result isn't announced to a screen reader.
+
 ## The rules that it keeps
 
 ### Proved
@@ -111,7 +125,10 @@ A save can be edited by hand, so it's checked against the claims on its types, a
 - Which object he's proudest of, and the field notes.
 - The balance, on eight seasons, in which a player who knows his taste and keeps him busy wins, and one who just fills the stage loses. Measured once on 1,000 seasons, the first won 985 and the second none. One who knew his taste but ignored her won 23.
 - That each number is on its track, that a trade's is off the middle of every spot, for all 496 pairs of spots, and that any three moves leave room for their numbers.
-- The button for putting things back: that it's withheld in the night, rubs out his tracks, lets go, leaves your guesses alone, keeps the keyboard's place and fits a phone.
+- The button for putting things back: that it's withheld in the night, changes how the stage or the leaf looks, rubs out his tracks, lets go, leaves your guesses alone, keeps the keyboard's place and fits a phone.
+- That for half a second after dawn, no click or tap where "Skip to dawn" was changes the game, at six widths.
+- That no caption lies on a picture, in 32 sizes of window, and for her view in three other fonts.
+- The ending in forced colors, light and dark, by its pixels. That's Chromium's imitation of a high-contrast theme, and no real one was tried.
 - The page: that each control calls the right rule, saving, two tabs at once, touch screens of several sizes, that saves from earlier versions still load with their history, what it says of wishes, and the figures, lists and drawings. No test sees the animation, though a trade's glide was measured once in Chromium.
 
 ## The code
@@ -123,6 +140,8 @@ A save can be edited by hand, so it's checked against the claims on its types, a
 | game.stet, hand.stet | The saved game, and the object that's being carried. |
 | golden/ | Saves from earlier versions, for tests. Don't regenerate them. |
 | The other files | One part of the page each, put together by app.stet. |
+
+test/ has a script for the display settings that Stet's page tests can't turn on.
 
 It uses Stet's look, tabs, dialog and icons. It leaves out these parts:
 
