@@ -1,7 +1,6 @@
 // The young males, who practice on stages of their own.
 import json { Json }
 import ./ground { Display }
-import ./items { Look }
 import ./places { Spot, stage_size }
 
 // `pace` is how many spots he can put right in a day.

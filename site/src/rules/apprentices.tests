@@ -1,4 +1,4 @@
-import ./items { Color }
+import ./items { Color, Look }
 
 // A display with small shells of one color in these spots.
 fn shells(color: Color, spots: [Spot]) -> Display {
