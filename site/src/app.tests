@@ -1,6 +1,5 @@
-import json
 import test_tabs { css, open_tab }
-import ./browsing { open_season, sleep_on_it }
+import ./browsing { open_season, read_save, save_of, sleep_on_it, write_save }
 import ./rules/samples { item, season_of }
 
 with test_tabs
@@ -18,8 +17,7 @@ test "a save that breaks the rules is refused, and a new season begins" {
   expect tab.is_visible("Day 2 of 10")
 
   // A bird who likes green would never have thrown that shell out.
-  saved = tab.stored(:local, "bowerbird") else panic("nothing was saved")
-  tab.store(:local, "bowerbird", saved.replace(`"colors":["blue"`, `"colors":["green"`))
+  write_save(tab, read_save(tab).replace(`"colors":["blue"`, `"colors":["green"`))
   tab.reload()
   expect tab.is_visible("Day 1 of 10")
 }
@@ -28,7 +26,7 @@ test "two tabs that both let night fall spend just one" {
   tab = open_season(season_of([]))
   var ahead = season_of([])
   ahead.end_day()
-  tab.store(:local, "bowerbird", json.encode(game.Save(ahead)), is_heard: false)
+  write_save(tab, save_of(ahead), is_heard: false)
   sleep_on_it(tab)
   expect tab.is_visible("Day 2 of 10")
 }

@@ -8,12 +8,30 @@ import ./rules/places { Place }
 import ./rules/samples { season_of }
 import ./rules/season { Season }
 
-pub fn open_season(saved: Season) -> BrowserTab {
+const save_key = "bowerbird"
+
+// Returns what the page would save of this season, with no guess ticked.
+pub fn save_of(season: Season) -> Text { json.encode(Save(season)) }
+
+pub fn read_save(tab: BrowserTab) -> Text {
+  tab.stored(:local, save_key) else panic("nothing was saved")
+}
+
+pub fn saved_season(tab: BrowserTab) -> Season { json.decode<Save>(read_save(tab)).season }
+
+// Saves this as another tab would, or with none clears the save. A frozen tab doesn't hear of it.
+pub fn write_save(tab: BrowserTab, save: Str?, is_heard: Bool = true) {
+  tab.store(:local, save_key, save, is_heard: is_heard)
+}
+
+pub fn open_save(save: Str) -> BrowserTab {
   tab = open_blank_tab()
-  tab.store(:local, "bowerbird", json.encode(Save(saved)))
+  write_save(tab, save)
   tab.visit("/")
   tab
 }
+
+pub fn open_season(season: Season) -> BrowserTab { open_save(save_of(season)) }
 
 // Opens a first day with the sample taste and only these objects.
 pub fn open_with(layout: [(Place, Item)]) -> BrowserTab { open_season(season_of(layout)) }

@@ -1,6 +1,5 @@
-import json
 import test_tabs { css }
-import ./browsing { carry, name_at, open_season, open_with, sleep_on_it }
+import ./browsing { carry, name_at, open_season, open_with, save_of, sleep_on_it, write_save }
 import ./rules/samples { day_5_with, item, outwit, season_of, three_greens }
 import ./rules/season { Season, last_day }
 
@@ -56,7 +55,7 @@ test "a tab that hasn't heard of the ending can't change the notes" {
   var played = last_evening(_ => {})
   tab = open_season(played)
   played.end_day()
-  tab.store(:local, "bowerbird", json.encode(game.Save(played)), is_heard: false)
+  write_save(tab, save_of(played), is_heard: false)
   tab.click("blue goes far left")
   expect tab.is_visible("His secrets are all in your notes now.")
   expect tab.count(css(".box[aria-pressed=true]")) == 0

@@ -1,22 +1,12 @@
-import test_tabs { BrowserTab, css, open_blank_tab, open_tab, wait }
-import ./browsing { name_at, open_season, place, sleep_on_it }
+import test_tabs { BrowserTab, css, open_tab, wait }
+import ./browsing {
+  name_at, open_save, open_season, place, read_save, save_of, sleep_on_it, write_save,
+}
 import ./rules/samples { item, on_day, season_of }
 
 with test_tabs
 
-// The first version of the page wrote this. No later rule may cost a player such a save.
-const first_version_save: [u8] = embed "golden/finished_season.json"
-
-test "a season that the first version saved still loads" {
-  tab = open_blank_tab()
-  tab.store(:local, "bowerbird", first_version_save.utf8_lossy())
-  tab.visit("/")
-  expect tab.is_visible("Day 10 of 10")
-  expect tab.is_visible("You worked out 1 of his 10 secrets. They're all in your notes now.")
-  tab.click("Diary")
-  expect tab.texts(css(".heap li"))
-    == ["small green bottle cap", "wilted small white flower", "wilted small red berry"]
-}
+const unreadable = "from a later version"
 
 fn names_in(tab: BrowserTab) -> List<Text> { places.all().map(place => name_at(tab, place)) }
 
@@ -29,11 +19,9 @@ test "a first morning that hasn't been touched is the same in every tab, and aft
 }
 
 test "a save that can't be read isn't written over just by opening the page" {
-  tab = open_blank_tab()
-  tab.store(:local, "bowerbird", "from a later version")
-  tab.visit("/")
+  tab = open_save(unreadable)
   expect tab.is_visible("Day 1 of 10")
-  expect tab.stored(:local, "bowerbird") == "from a later version"
+  expect read_save(tab) == unreadable
 }
 
 test "a tab that hasn't heard of a new bird neither spends nor acts out his night" {
@@ -41,15 +29,15 @@ test "a tab that hasn't heard of a new bird neither spends nor acts out his nigh
   var other = Season(2)
   for _ in 0..each(0, 1) { other.end_day() }
 
-  tab.store(:local, "bowerbird", json.encode(Save { season: other }), is_heard: false)
+  write_save(tab, save_of(other), is_heard: false)
   tab.click("Let night fall")
   expect tab.count(css(".night")) == 0 and tab.is_visible("Day {other.day()} of 10")
-  expect tab.stored(:local, "bowerbird") == json.encode(Save { season: other })
+  expect read_save(tab) == save_of(other)
 }
 
 test "a tab that was left on an ending doesn't throw away the season that another has begun" {
   tab = open_season(on_day(10, 1))
-  tab.store(:local, "bowerbird", json.encode(Save { season: on_day(6, 2) }), is_heard: false)
+  write_save(tab, save_of(on_day(6, 2)), is_heard: false)
   tab.click("Help another bird")
   expect tab.texts(css(".day")) == ["Day 6 of 10"]
 }
@@ -57,7 +45,7 @@ test "a tab that was left on an ending doesn't throw away the season that anothe
 test "a yes to leaving one bird doesn't throw away the next" {
   tab = open_season(on_day(3, 1))
   tab.click("Start over")
-  tab.store(:local, "bowerbird", json.encode(Save { season: on_day(6, 2) }))
+  write_save(tab, save_of(on_day(6, 2)))
   tab.click("Leave him")
   expect tab.texts(css(".day")) == ["Day 6 of 10"]
 }
@@ -65,7 +53,7 @@ test "a yes to leaving one bird doesn't throw away the next" {
 test "a night is cut short when another tab goes on to another bird" {
   tab = open_season(on_day(3, 1))
   tab.click("Let night fall")
-  tab.store(:local, "bowerbird", json.encode(Save { season: on_day(6, 2) }))
+  write_save(tab, save_of(on_day(6, 2)))
   expect tab.texts(css(".day")) == ["Day 6 of 10"] and tab.count(css(".night")) == 0
 }
 
@@ -116,7 +104,7 @@ fn busy_morning() -> Season {
 test "each control changes the game when the player has seen it as it's saved" {
   tab = open_season(busy_morning())
   use(tab, Control.all[each(0..Control.all.size)])
-  expect tab.stored(:local, "bowerbird") != json.encode(Save { season: busy_morning() })
+  expect read_save(tab) != save_of(busy_morning())
 }
 
 test "no control changes a game that the player hasn't seen, and the tab catches up" {
@@ -125,9 +113,9 @@ test "no control changes a game that the player hasn't seen, and the tab catches
   elsewhere = Elsewhere.all[each(0..Elsewhere.all.size)]
   tab = open_season(busy_morning())
   newer = saved_after(elsewhere, busy_morning())
-  tab.store(:local, "bowerbird", newer, is_heard: false)
+  write_save(tab, newer, is_heard: false)
   use(tab, control)
-  expect tab.stored(:local, "bowerbird") == newer
+  expect read_save(tab) == newer
 
   wait(10s)
   day = json.decode<Save>(newer).season.day()
@@ -136,9 +124,9 @@ test "no control changes a game that the player hasn't seen, and the tab catches
 
 test "an open tab plays on if its save becomes unreadable, and sets that text aside" {
   tab = open_season(busy_morning())
-  tab.store(:local, "bowerbird", "from a later version", is_heard: false)
+  write_save(tab, unreadable, is_heard: false)
   use(tab, Control.all[each(0..Control.all.size)])
-  expect tab.stored(:local, "bowerbird.unread") == "from a later version"
+  expect tab.stored(:local, "bowerbird.unread") == unreadable
 }
 
 // This is saved just as a Save is, but its guesses can be anything.
@@ -169,10 +157,10 @@ test "the game can be played and begun again, whatever is wrong with the storage
   tab = open_season(on_day(1, 1))
   match trouble {
     "unreadable" => {
-      tab.store(:local, "bowerbird", "from a later version")
+      write_save(tab, unreadable)
       tab.reload()
     }
-    "cleared" => tab.store(:local, "bowerbird", none)
+    "cleared" => write_save(tab, none)
     else => tab.set_storage_full(true)
   }
 

@@ -1,22 +1,28 @@
-// Earlier versions of the page wrote these saves, which all have the sample taste.
-import test_tabs { BrowserTab, css, open_blank_tab }
-import ./browsing { name_at, sleep_on_it }
+// Earlier versions of the page wrote these saves, which all have the sample taste. No later rule
+// may cost a player such a save.
+import test_tabs { css }
+import ./browsing { name_at, open_save, sleep_on_it }
 
 with test_tabs
 
+// The first version of the page wrote this.
+const first_version: Str = embed "golden/finished_season.json"
+
 // These are from before she had wishes and he could trade. Both have a full stage, on which he
 // agreed with a jumble from the second night on.
-const on_day_6: [u8] = embed "golden/day_6_before_wishes.json"
-const won_with_320: [u8] = embed "golden/won_before_wishes.json"
+const on_day_6: Str = embed "golden/day_6_before_wishes.json"
+const won_with_320: Str = embed "golden/won_before_wishes.json"
 
 // This is from before things could be put back. He has traded, thrown out and placed a gift.
-const on_day_2: [u8] = embed "golden/day_2_before_putting_back.json"
+const on_day_2: Str = embed "golden/day_2_before_putting_back.json"
 
-fn open_save(save: [u8]) -> BrowserTab {
-  tab = open_blank_tab()
-  tab.store(:local, "bowerbird", save.utf8_lossy())
-  tab.visit("/")
-  tab
+test "a season that the first version saved still loads" {
+  tab = open_save(first_version)
+  expect tab.is_visible("Day 10 of 10")
+  expect tab.is_visible("You worked out 1 of his 10 secrets. They're all in your notes now.")
+  tab.click("Diary")
+  expect tab.texts(css(".heap li"))
+    == ["small green bottle cap", "wilted small white flower", "wilted small red berry"]
 }
 
 test "a season that was won with 320 seconds is still won, with the same diary and stays" {

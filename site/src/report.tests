@@ -1,7 +1,8 @@
-import json
 import test_tabs { BrowserTab, css, wait }
 import ./art/plan
-import ./browsing { carry, distance, name_at, open_season, open_with, place, sleep_on_it }
+import ./browsing {
+  carry, distance, name_at, open_season, open_with, place, saved_season, sleep_on_it,
+}
 import ./rules/places { Place }
 import ./rules/samples { item, on_day, season_of }
 
@@ -179,8 +180,7 @@ test "every dawn lists each of that night's moves, and no others" {
     tab.press_in(place(34), "enter")
     tab.press_in(place(32), "enter")
     sleep_on_it(tab)
-    saved = json.decode<game.Save>(tab.stored(:local, "bowerbird") else panic("nothing was saved"))
-    moves = saved.season.nights[day - 2].moves
+    moves = saved_season(tab).nights[day - 2].moves
     expect not moves.is_empty()
     expect tab.texts(css("[aria-live] li")) == moves.map(wording.move_sentence)
   }

@@ -1,7 +1,5 @@
-import json
 import test_tabs { BoundingBox, BrowserTab, css, wait }
-import ./browsing { name_at, open_season }
-import ./game
+import ./browsing { name_at, open_season, read_save, save_of }
 import ./rules/samples { corner, item, season_of }
 import ./rules/season { Season }
 
@@ -120,6 +118,6 @@ test "for half a second after dawn, no press where the button was changes the ga
   for across in [0.02, 0.25, 0.5, 0.75, 0.98] {
     wait(100ms)
     press_in(tab, button, across: across, press: press)
-    expect tab.stored(:local, "bowerbird") == json.encode(game.Save(morning))
+    expect read_save(tab) == save_of(morning)
   }
 }
