@@ -1,6 +1,6 @@
 import test_tabs { css, open_tab }
-import ./browsing { open_season, read_save, save_of, sleep_on_it, write_save }
-import ./rules/samples { item, season_of }
+import ./browsing { open_season, read_save, save_of, sleep_on_it, sleep_through, write_save }
+import ./rules/samples { item, season_of, slept_until }
 
 with test_tabs
 
@@ -11,9 +11,7 @@ test "the first morning has the storm's litter and a full basket" {
 }
 
 test "a save that breaks the rules is refused, and a new season begins" {
-  var played = season_of([(0, item(:small, :green, :shell))])
-  played.end_day()
-  tab = open_season(played)
+  tab = open_season(slept_until(2, season_of([(0, item(:small, :green, :shell))])))
   expect tab.is_visible("Day 2 of 10")
 
   // A bird who likes green would never have thrown that shell out.
@@ -24,9 +22,7 @@ test "a save that breaks the rules is refused, and a new season begins" {
 
 test "two tabs that both let night fall spend just one" {
   tab = open_season(season_of([]))
-  var ahead = season_of([])
-  ahead.end_day()
-  write_save(tab, save_of(ahead), is_heard: false)
+  write_save(tab, save_of(slept_until(2, season_of([]))), is_heard: false)
   sleep_on_it(tab)
   expect tab.is_visible("Day 2 of 10")
 }
@@ -49,7 +45,6 @@ test "random play never breaks the page" {
 test "the game goes on when the browser can't save it" {
   tab = open_tab("/")
   tab.set_storage_full(true)
-  sleep_on_it(tab)
-  sleep_on_it(tab)
+  sleep_through(tab, 2)
   expect tab.is_visible("Day 3 of 10")
 }

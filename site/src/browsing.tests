@@ -59,6 +59,17 @@ pub fn sleep_on_it(tab: BrowserTab) {
   tab.click("Skip to dawn")
 }
 
+pub fn sleep_through(tab: BrowserTab, nights: Int) {
+  for _ in 0..nights { sleep_on_it(tab) }
+}
+
+// Opens the morning after a first day with only these objects.
+pub fn open_morning_after(layout: [(Place, Item)]) -> BrowserTab {
+  tab = open_with(layout)
+  sleep_on_it(tab)
+  tab
+}
+
 // Returns how many pixels apart the middles of two elements are.
 pub fn distance(tab: BrowserTab, one: Str, other: Str) -> F64 {
   (a, b) = (tab.bounding_box(one), tab.bounding_box(other))

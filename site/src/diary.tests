@@ -1,13 +1,12 @@
 import test_tabs { css }
-import ./browsing { open_with, sleep_on_it }
+import ./browsing { open_with, sleep_through }
 import ./rules/samples { item }
 
 test "the diary has the latest night first, and the heap keeps everything" with test_tabs {
   tab = open_with([(0, item(:small, :blue, :flower)), (9, item(:large, :green, :cap))])
   tab.click("Diary")
   expect tab.is_visible("He hasn't rejected anything yet.") and tab.count(css(".entry")) == 0
-  for _ in 0..4 { sleep_on_it(tab) }
-
+  sleep_through(tab, 4)
   tab.reload()
   tab.click("Diary")
   expect tab.texts(css(".heap li")) == ["large green bottle cap", "wilted small blue flower"]

@@ -1,17 +1,15 @@
 import test_tabs { css }
 import ./browsing { carry, name_at, open_season, open_with, save_of, sleep_on_it, write_save }
-import ./rules/samples { day_5_with, item, outwit, season_of, three_greens }
-import ./rules/season { Season, last_day }
+import ./rules/samples {
+  day_5_with, item, outwit, played_until, season_of, slept_until, three_greens,
+}
+import ./rules/season { Season }
 
 with test_tabs
 
 fn last_evening(play: fn(edit Season)) -> Season {
-  var played = season_of([(0, item(:small, :blue, :shell))])
-  while played.day() < last_day - 1 {
-    played.end_day()
-    play(edit played)
-  }
-
+  var played = played_until(9, season_of([(0, item(:small, :blue, :shell))]), play)
+  play(edit played)
   played
 }
 
@@ -71,9 +69,7 @@ test "the ending only counts his secrets for someone who has ticked a guess" {
 }
 
 test "the ending counts a wish that was granted days ago" {
-  var played = day_5_with([(31, item(:large, :red, :shell))] + three_greens())
-  while not played.is_over() { played.end_day() }
-
+  played = slept_until(10, day_5_with([(31, item(:large, :red, :shell))] + three_greens()))
   expect open_season(played).is_visible("You granted 1 of her 5 wishes.")
 }
 

@@ -2,7 +2,7 @@ import test_tabs { BrowserTab, css, open_tab, wait }
 import ./browsing {
   name_at, open_save, open_season, place, read_save, save_of, sleep_on_it, write_save,
 }
-import ./rules/samples { item, on_day, season_of }
+import ./rules/samples { busy_morning, item, on_day, season_of, slept_until }
 
 with test_tabs
 
@@ -26,9 +26,7 @@ test "a save that can't be read isn't written over just by opening the page" {
 
 test "a tab that hasn't heard of a new bird neither spends nor acts out his night" {
   tab = open_season(season_of([(0, item(:small, :green, :shell))]))
-  var other = Season(2)
-  for _ in 0..each(0, 1) { other.end_day() }
-
+  other = on_day(each(1, 2), 2)
   write_save(tab, save_of(other), is_heard: false)
   tab.click("Let night fall")
   expect tab.count(css(".night")) == 0 and tab.is_visible("Day {other.day()} of 10")
@@ -84,21 +82,11 @@ fn saved_after(elsewhere: Elsewhere, season: Season) -> Text {
     :moved => save.season.rearrange(34, 35)
     :ticked => save.guesses = [:wedge(:left, :blue)]
     :slept => save.season.end_day()
-    :finished => while not save.season.is_over() { save.season.end_day() }
+    :finished => save.season = slept_until(10, season)
     :other_bird => save.season = on_day(4, 2)
   }
 
   json.encode(save)
-}
-
-// It's day 4, with a flower to replace, a move to take back and a full basket.
-fn busy_morning() -> Season {
-  var season = season_of([(0, item(:small, :blue, :flower))])
-  for _ in 0..2 { season.end_day() }
-
-  season.rearrange(0, 7)
-  season.end_day()
-  season
 }
 
 test "each control changes the game when the player has seen it as it's saved" {

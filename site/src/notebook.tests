@@ -1,5 +1,5 @@
 import test_tabs { BrowserTab, css }
-import ./browsing { distance, open_season, open_with, place, sleep_on_it }
+import ./browsing { distance, open_season, open_with, place, sleep_through }
 import ./rules/samples { item, on_day }
 
 with test_tabs
@@ -13,8 +13,7 @@ test "the notebook tallies where he took things, and not where they came from" {
     (20, item(:small, :green, :cap)),
     (2, item(:small, :white, :flower)),
   ])
-  for _ in 0..4 { sleep_on_it(tab) }
-
+  sleep_through(tab, 4)
   expect tally(tab, "blue goes far left") == "||"
   expect tally(tab, "green goes on the heap") == "|"
   expect tally(tab, "large goes in row 4") == "|" and tally(tab, "small goes in row 1") == "|"

@@ -1,7 +1,9 @@
 import test_tabs { BrowserTab, css, wait }
-import ./browsing { carry, name_at, open_season, open_with, place, sleep_on_it }
-import ./rules/places { Place, basket_start }
-import ./rules/samples { corner, day_5_with, item, season_of, three_greens }
+import ./browsing { carry, name_at, open_morning_after, open_season, open_with, place, sleep_on_it }
+import ./rules/places { basket_start }
+import ./rules/samples {
+  busy_morning, corner, day_5_with, item, season_of, slept_until, three_greens, two_to_trade,
+}
 
 with test_tabs
 
@@ -18,17 +20,11 @@ fn basket(tab: BrowserTab) -> List<Text> {
   places.all()[basket_start..].map(number => name_at(tab, number))
 }
 
-fn open_after_trade() -> BrowserTab {
-  tab = open_with([(0, item(:large, :yellow, :shell)), (corner, item(:small, :blue, :shell))])
-  sleep_on_it(tab)
-  tab
-}
-
 const trade =
   "He traded the large yellow shell in far left row 1 with the small blue shell in far right row 4."
 
 test "a trade is put back and stays in the record, and he makes it again" {
-  tab = open_after_trade()
+  tab = open_morning_after(two_to_trade())
   finds = basket(tab)
   expect tab.count(css(".trail")) == 1 and not finds.has("empty")
   tab.click(button)
@@ -46,12 +42,11 @@ test "a trade is put back and stays in the record, and he makes it again" {
 }
 
 test "a gift that he moved twice goes back to the leaf, and no track comes back that day" {
-  tab = open_with([
+  tab = open_morning_after([
     (0, item(:small, :red, :shell)),
     (1, item(:small, :blue, :shell)),
     (32, item(:small, :blue, :cap)),
   ])
-  sleep_on_it(tab)
   expect tab.texts(css(".report li")) == [
     "He took the small blue bottle cap from the gift leaf to far left row 2.",
     "He moved the small red shell from far left row 1 to right row 1.",
@@ -66,25 +61,15 @@ test "a gift that he moved twice goes back to the leaf, and no track comes back 
   expect tab.count(css(".trail")) == 0
 }
 
-// It's day 4. He has just moved a flower out of the corner, and it has wilted.
-fn open_wilted_flower() -> BrowserTab {
-  var season = season_of([(28, item(:large, :red, :flower))])
-  for _ in 0..2 { season.end_day() }
-
-  season.rearrange(28, corner)
-  season.end_day()
-  open_season(season)
-}
-
 test "a wilted flower is still wilted when it's put back" {
-  tab = open_wilted_flower()
+  tab = open_season(busy_morning())
   expect tab.is_visible("Day 4 of 10") and laid_out(tab) == ["28: wilted large red flower"]
   tab.click(button)
   expect laid_out(tab) == ["31: wilted large red flower"]
 }
 
 test "a replacement goes back in its stead, and lasts three more nights" {
-  tab = open_wilted_flower()
+  tab = open_season(busy_morning())
   tab.click("Replace 1 wilted")
   tab.click(button)
   expect laid_out(tab) == ["31: large red flower"]
@@ -125,7 +110,7 @@ test "putting back what she wished for doesn't grant the wish, or change what Pi
 }
 
 test "it's offered whenever the stage and the leaf look as he left them" {
-  tab = open_after_trade()
+  tab = open_morning_after(two_to_trade())
   carry(tab, 34, 35)
   expect tab.is_visible(button)
   elsewhere = each(12, 33)
@@ -150,9 +135,7 @@ test "it isn't offered on day 1, in the night, or after a night with no move" {
 }
 
 test "it's offered on day 9, but not on day 10 after three moves" {
-  var season = season_of([(0, item(:small, :blue, :shell))])
-  for _ in 1..8 { season.end_day() }
-
+  var season = slept_until(8, season_of([(0, item(:small, :blue, :shell))]))
   season.rearrange(0, corner)
   tab = open_season(season)
   sleep_on_it(tab)
@@ -164,8 +147,7 @@ test "it's offered on day 9, but not on day 10 after three moves" {
 }
 
 test "what's being held is let go" {
-  tab = open_with([(7, item(:large, :red, :cap))])
-  sleep_on_it(tab)
+  tab = open_morning_after([(7, item(:large, :red, :cap))])
   tab.click(place(34))
   expect tab.count(css(".held")) == 1
   tab.click(button)
@@ -175,8 +157,7 @@ test "what's being held is let go" {
 const heap_note = "What he threw out stays on his heap."
 
 test "what he threw out stays on his heap, and the page says so for the rest of that day" {
-  tab = open_with([(20, item(:small, :green, :cap)), (corner, item(:large, :red, :shell))])
-  sleep_on_it(tab)
+  tab = open_morning_after([(20, item(:small, :green, :cap)), (corner, item(:large, :red, :shell))])
   expect not tab.has_text(css(".hint"), heap_note)
   tab.click(button)
   expect laid_out(tab) == ["31: large red shell"] and tab.count(css(".discarded .tint-green")) == 1
@@ -190,15 +171,13 @@ test "what he threw out stays on his heap, and the page says so for the rest of 
 }
 
 test "it isn't offered after three throws" {
-  tab = open_with(three_greens())
-  sleep_on_it(tab)
+  tab = open_morning_after(three_greens())
   expect laid_out(tab) == [] and tab.count(css(".discarded")) == 3
   expect not tab.is_visible(button) and not tab.has_text(css(".hint"), heap_note)
 }
 
 test "it isn't offered if all he did was throw something out" {
-  tab = open_with([(0, item(:small, :green, :shell))])
-  sleep_on_it(tab)
+  tab = open_morning_after([(0, item(:small, :green, :shell))])
   for _ in 0..2 {
     expect tab.texts(css(".report li")) == ["He threw the small green shell on his heap."]
     expect tab.is_visible("Day 2 of 10") and not tab.is_visible(button)
@@ -208,8 +187,7 @@ test "it isn't offered if all he did was throw something out" {
 }
 
 test "it's offered after a throw and a move, and takes back only the move" {
-  tab = open_with([(8, item(:small, :green, :shell)), (14, item(:medium, :blue, :shell))])
-  sleep_on_it(tab)
+  tab = open_morning_after([(8, item(:small, :green, :shell)), (14, item(:medium, :blue, :shell))])
   expect laid_out(tab) == ["8: medium blue shell"]
   tab.click(button)
   expect laid_out(tab) == ["14: medium blue shell"] and not tab.is_visible(button)
@@ -218,7 +196,7 @@ test "it's offered after a throw and a move, and takes back only the move" {
 
 test "the keyboard can press it, and goes on from the same place among the buttons" {
   (key, neighbor) = each(("tab", "Let night fall"), ("shift+tab", "Replace 1 wilted"))
-  tab = open_wilted_flower()
+  tab = open_season(busy_morning())
   tab.focus("Replace 1 wilted")
   tab.press("tab")
   expect tab.is_focused(button)
@@ -235,7 +213,7 @@ test "the keyboard can press it, and goes on from the same place among the butto
 test "the three buttons fit in one row, and none ever takes the place of putting back" {
   set_time_limit(120s)
   (width, height) = each((320, 568), (390, 844), (900, 600), (1024, 600), (1280, 720))
-  tab = open_wilted_flower()
+  tab = open_season(busy_morning())
   tab.resize(width, height)
   labels = ["Replace 1 wilted", button, "Let night fall"]
   [first, middle, last] = labels.map(label => tab.bounding_box(label)) else panic("there are three")

@@ -1,10 +1,11 @@
 import test_tabs { BrowserTab, css, wait }
 import ./art/plan
 import ./browsing {
-  carry, distance, name_at, open_season, open_with, place, saved_season, sleep_on_it,
+  carry, distance, name_at, open_morning_after, open_season, open_with, place, saved_season,
+  sleep_on_it, sleep_through,
 }
 import ./rules/places { Place }
-import ./rules/samples { item, on_day, season_of }
+import ./rules/samples { item, on_day, season_of, slept_until, two_flowers, two_to_trade }
 
 with test_tabs
 
@@ -33,8 +34,7 @@ test "dawn lists his corrections, and the stage shows them" {
 }
 
 test "he says so when he has nothing to correct" {
-  tab = open_with([(0, item(:small, :blue, :shell))])
-  sleep_on_it(tab)
+  tab = open_morning_after([(0, item(:small, :blue, :shell))])
   expect tab.texts(css(".report h2")) == ["He agrees"]
   expect tab.is_visible("He found nothing that one move would improve.")
 }
@@ -62,9 +62,8 @@ test "a double click spends one night, in which nothing can be touched, and a re
 }
 
 test "wilted flowers are counted, and can be replaced" {
-  tab = open_with([(0, item(:small, :blue, :flower)), (2, item(:small, :white, :flower))])
-  for _ in 0..3 { sleep_on_it(tab) }
-
+  tab = open_with(two_flowers())
+  sleep_through(tab, 3)
   expect name_at(tab, 2) == "wilted small white flower" and tab.count(css(".piece .wilted")) == 2
   wait(1s)
   tab.click("Replace 2 wilted")
@@ -75,8 +74,7 @@ test "a gift that wilts while he's busy is counted and replaced too" {
   // Nine eyesores take all his moves for three nights.
   eyesores = List.filled_by(9, spot => (Place(spot), item(:small, :green, :cap)))
   tab = open_with(eyesores + [(Place(32), item(:small, :blue, :flower))])
-  for _ in 0..3 { sleep_on_it(tab) }
-
+  sleep_through(tab, 3)
   expect name_at(tab, 32) == "wilted small blue flower"
   wait(1s)
   tab.click("Replace 1 wilted")
@@ -84,18 +82,13 @@ test "a gift that wilts while he's busy is counted and replaced too" {
 }
 
 test "a step within one wedge and row is reported as a nudge" {
-  tab = open_with([(0, item(:small, :blue, :cap)), (9, item(:medium, :blue, :cap))])
-  sleep_on_it(tab)
+  tab = open_morning_after([(0, item(:small, :blue, :cap)), (9, item(:medium, :blue, :cap))])
   expect tab.texts(css(".report li"))
     == ["He nudged the small blue bottle cap along far left row 1."]
 }
 
-fn open_trade() -> BrowserTab {
-  open_with([(0, item(:large, :yellow, :shell)), (31, item(:small, :blue, :shell))])
-}
-
 test "a trade is acted out, with both objects moving as he carries the first" {
-  tab = open_trade()
+  tab = open_with(two_to_trade())
   tab.click("Let night fall")
   wait(1s)
   expect name_at(tab, 0) == "large yellow shell" and name_at(tab, 31) == "small blue shell"
@@ -105,8 +98,7 @@ test "a trade is acted out, with both objects moving as he carries the first" {
 }
 
 test "a trade's track has one number and an arrow to each spot, until either is changed" {
-  tab = open_trade()
-  sleep_on_it(tab)
+  tab = open_morning_after(two_to_trade())
   expect tab.texts(css(".move-number")) == ["1"] and tab.count(css(".trail .arrow")) == 2
   expect distance(tab, css(".track + .arrow"), place(0)) < 45.0
   expect distance(tab, css(".arrow + .arrow"), place(31)) < 45.0
@@ -115,8 +107,7 @@ test "a trade's track has one number and an arrow to each spot, until either is 
 }
 
 test "a trade has one sentence, which names the earlier spot first, and is tallied for both objects" {
-  tab = open_trade()
-  sleep_on_it(tab)
+  tab = open_morning_after(two_to_trade())
   expect tab.texts(css(".report li")) == [
     "He traded the large yellow shell in far left row 1 with the small blue shell in far right row 4.",
   ]
@@ -133,16 +124,14 @@ test "a trade has one sentence, which names the earlier spot first, and is talli
 }
 
 test "a track runs from where the object was to where it is now" {
-  tab = open_with([(7, item(:large, :blue, :shell))])
-  sleep_on_it(tab)
+  tab = open_morning_after([(7, item(:large, :blue, :shell))])
   expect tab.count(css(".ghost-item .tint-blue")) == 1
   expect distance(tab, css(".ghost-item"), place(7)) < 15.0
   expect distance(tab, css(".trail .arrow"), place(24)) < 60.0
 }
 
 test "a track to the heap points at the object that he threw there" {
-  tab = open_with([(7, item(:small, :green, :shell))])
-  sleep_on_it(tab)
+  tab = open_morning_after([(7, item(:small, :green, :shell))])
   expect tab.texts(css(".report h2")) == ["He has one small note"]
 
   // The arrow stops 8 short of the shell, whose radius is 15.
@@ -154,16 +143,13 @@ test "a track to the heap points at the object that he threw there" {
 }
 
 test "placing a gift isn't reported as a disagreement" {
-  tab = open_with([(32, item(:small, :blue, :shell))])
-  sleep_on_it(tab)
+  tab = open_morning_after([(32, item(:small, :blue, :shell))])
   expect tab.texts(css(".report h2")) == ["He accepts your gift"]
   expect tab.is_visible("He found nothing else that one move would improve.")
 }
 
 test "the last dawn lists his corrections too" {
-  var evening = season_of([])
-  for _ in 1..9 { evening.end_day() }
-
+  var evening = slept_until(9, season_of([]))
   evening.rearrange(34, 32)
   gift = evening.ground.at(32) else panic("the basket was empty")
   tab = open_season(evening)

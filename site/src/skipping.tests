@@ -1,7 +1,6 @@
 import test_tabs { BoundingBox, BrowserTab, css, wait }
 import ./browsing { name_at, open_season, read_save, save_of }
-import ./rules/samples { corner, item, season_of }
-import ./rules/season { Season }
+import ./rules/samples { before_wilting, corner, item, slept_until, two_flowers }
 
 with test_tabs
 
@@ -9,10 +8,7 @@ const skip = "Skip to dawn"
 
 // Two flowers will have wilted by morning.
 fn open_third_night(width: Int) -> BrowserTab {
-  var season = season_of([(0, item(:small, :blue, :flower)), (2, item(:small, :white, :flower))])
-  for _ in 0..2 { season.end_day() }
-
-  tab = open_season(season)
+  tab = open_season(before_wilting(two_flowers()))
   tab.resize(width, 800)
   tab.click("Let night fall")
   tab
@@ -88,27 +84,19 @@ test "a late double click replaces nothing, though its second half comes after h
   expect flowers(tab) == wilted
 }
 
-// In the morning a flower will have wilted, and there will be a move to put back.
-fn busy_evening(day: Int) -> Season {
-  var season = season_of([(0, item(:small, :blue, :flower)), (1, item(:small, :blue, :shell))])
-  while season.day() < day {
-    if season.day() <= day - 2 { season.freshen(0) }
-    season.end_day()
-  }
-
-  season.rearrange(1, corner)
-  season
-}
-
 test "for half a second after dawn, no press where the button was changes the game" {
   set_time_limit(240s)
 
   // The page has three layouts, which meet at 896 and 992 pixels. Night 9 brings the ending.
   (width, day) = (each(320, 896, 897, 992, 993, 1920), each(3, 9))
   (is_watched, press) = each((false, Press.click), (true, Press.tap))
-  var morning = busy_evening(day)
-  tab = open_season(morning)
-  morning.end_day()
+
+  // In the morning a flower will have wilted, and there will be a move to put back.
+  var evening =
+    before_wilting([(0, item(:small, :blue, :flower)), (1, item(:small, :blue, :shell))], day: day)
+  evening.rearrange(1, corner)
+  morning = slept_until(day + 1, evening)
+  tab = open_season(evening)
   tab.resize(width, 800)
   tab.click("Let night fall")
   tab.hover(skip)

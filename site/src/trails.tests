@@ -1,5 +1,5 @@
 import test_tabs { BrowserTab, css }
-import ./browsing { carry, distance, open_with, place, sleep_on_it }
+import ./browsing { carry, distance, open_morning_after, place }
 import ./rules/night { moves_per_night }
 import ./rules/places { Place, basket_start, stage_size }
 import ./rules/samples { item }
@@ -161,12 +161,11 @@ test "any three moves leave room for their numbers, with a trade's off the middl
 }
 
 test "a trade's number doesn't cover the shell that its track passes over" with test_tabs {
-  tab = open_with([
+  tab = open_morning_after([
     (8, item(:medium, :yellow, :shell)),
     (11, item(:medium, :white, :shell)),
     (14, item(:medium, :blue, :shell)),
   ])
-  sleep_on_it(tab)
   expect tab.texts(css(".report li")) == [
     "He traded the medium yellow shell in far left row 2 with the medium blue shell in far right row 2.",
   ]
@@ -179,13 +178,12 @@ test "a trade's number doesn't cover the shell that its track passes over" with 
 }
 
 test "two trades whose tracks cross each have a whole number" with test_tabs {
-  tab = open_with([
+  tab = open_morning_after([
     (2, item(:medium, :red, :shell)),
     (3, item(:medium, :blue, :shell)),
     (9, item(:small, :white, :shell)),
     (12, item(:small, :white, :shell)),
   ])
-  sleep_on_it(tab)
   expect tab.texts(css(".report li")) == [
     "He traded the medium red shell in left row 1 with the small white shell in right row 2.",
     "He traded the medium blue shell in left row 1 with the small white shell in far left row 2.",

@@ -1,8 +1,10 @@
 import test_tabs { BrowserTab, css, wait }
-import ./browsing { distance, name_at, open_season, open_with, place, sleep_on_it }
+import ./browsing { distance, name_at, open_season, open_with, place, sleep_on_it, sleep_through }
 import ./rules/items { Item }
 import ./rules/places { Place }
-import ./rules/samples { corner, day_5_with, item, on_day, sample_wishes, season_of, three_greens }
+import ./rules/samples {
+  corner, day_5_with, item, on_day, sample_wishes, season_of, slept_until, three_greens,
+}
 
 with test_tabs
 
@@ -96,8 +98,7 @@ test "a wish is granted while he's busy, and still counts after he has moved its
 
 test "the chart and the diary show how much of each stay came from wishes" {
   tab = open_day_5(item(:large, :red, :shell), three_greens())
-  for _ in 0..2 { sleep_on_it(tab) }
-
+  sleep_through(tab, 2)
   expect [4, 5, 6].map(
     nth => tab.attribute(css(".courtship li:nth-child({nth})"), "aria-label") else ""
   ) == ["Day 5: 0 s", "Day 6: 25 s (20 s of it for 1 wish)", "Day 7: 30 s (20 s of it for 1 wish)"]
@@ -137,10 +138,7 @@ test "a flower that wilts in the morning grants her wish, and one that had wilte
 }
 
 test "the last dawn reports the last wish" {
-  var evening = season_of([])
-  for _ in 1..9 { evening.end_day() }
-
-  tab = open_season(evening)
+  tab = open_season(slept_until(9, season_of([])))
   sleep_on_it(tab)
   expect news(tab)[0] == "Her wish for yellow in right row 4, spot 1, was missed."
 }

@@ -4,7 +4,7 @@ import ./apprentices { Visit, Youngster }
 import ./ground { Display }
 import ./items { Color, Item, Kind }
 import ./moves { Move }
-import ./samples { item, season_of }
+import ./samples { item, season_of, slept_until }
 import ./season { Season }
 import ./taste { Slope }
 
@@ -28,12 +28,11 @@ RawSeason is Json
 
 // It's day 3. He threw out both green objects on the first night, and Pip and Tuck have visited.
 fn honest_save() -> RawSeason {
-  var played = season_of([
+  played = slept_until(3, season_of([
     (0, item(:small, :blue, :shell)),
     (9, item(:small, :green, :cap)),
     (20, item(:large, :green, :shell)),
-  ])
-  for _ in 0..2 { played.end_day() }
+  ]))
 
   json.try_decode<RawSeason>(json.encode(played)) else panic("a season is saved another way now")
 }

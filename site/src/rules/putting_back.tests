@@ -1,14 +1,11 @@
-import ./ground { Ground }
 import ./items { Item }
 import ./places { Place, basket_start, place_count }
-import ./samples { corner, day_5_with, item, season_of, three_greens }
+import ./samples {
+  corner, day_5_with, item, replace_wilted, season_of, slept_until, three_greens, two_to_trade,
+}
 import ./season { Season }
 
-fn morning_after(layout: [(Place, Item)]) -> Season {
-  var season = season_of(layout)
-  season.end_day()
-  season
-}
+fn morning_after(layout: [(Place, Item)]) -> Season { slept_until(2, season_of(layout)) }
 
 // Names what's on the stage and the leaf.
 fn laid_out(season: Season) -> List<Text> {
@@ -37,8 +34,7 @@ test "a night of nothing but throwing out leaves nothing to put back" {
 }
 
 test "a second press doesn't make his trade again" {
-  var season =
-    morning_after([(0, item(:large, :yellow, :shell)), (corner, item(:small, :blue, :shell))])
+  var season = morning_after(two_to_trade())
   season.put_back()
   season.put_back()
   expect laid_out(season) == ["0: large yellow shell", "31: small blue shell"]
@@ -78,9 +74,7 @@ test "all season long, a press does what the player would do by hand" (
     for slot, target in targets { season.rearrange(basket_start + slot, target) }
 
     season.end_day()
-    if replaces_wilted {
-      for place in places.all() { season.freshen(place) }
-    }
+    if replaces_wilted { replace_wilted(edit season) }
 
     night = season.nights[season.nights.size - 1]
     expect season.can_put_back() == (night.moves.size > night.rejected().size)

@@ -1,4 +1,4 @@
-// Objects, grounds and a taste for the tests to share.
+// Objects, seasons and players for the tests to share.
 import json
 import ./forage { Find }
 import ./ground { Ground }
@@ -37,6 +37,16 @@ pub fn three_greens() -> List<(Place, Item)> {
   List.filled_by(3, spot => (Place(spot), item(:small, :green, :shell)))
 }
 
+// Each shell is where he wants the other, so he trades them.
+pub fn two_to_trade() -> List<(Place, Item)> {
+  [(0, item(:large, :yellow, :shell)), (corner, item(:small, :blue, :shell))]
+}
+
+// He's content with these until they wilt.
+pub fn two_flowers() -> List<(Place, Item)> {
+  [(0, item(:small, :blue, :flower)), (2, item(:small, :white, :flower))]
+}
+
 // Each object gets the number of its place as its id.
 pub fn ground_of(layout: [(Place, Item)]) -> Ground {
   var ground = Ground()
@@ -52,29 +62,56 @@ pub fn season_of(layout: [(Place, Item)], wishes: [Wish; 5]? = sample_wishes) ->
   Season.starting_with(1, sample_taste, wishes, finds)
 }
 
-// Returns a season in which the player has done nothing but let night fall.
-pub fn on_day(day: Int, seed: Int) -> Season {
-  var season = Season(seed)
-  while season.day() < day { season.end_day() }
+// Returns the morning of this day. On each day before it, the player plays and lets night fall.
+pub fn played_until(day: Int, take season: Season, play: fn(edit Season)) -> Season {
+  while season.day() < day {
+    play(edit season)
+    season.end_day()
+  }
 
   season
+}
+
+pub fn slept_until(day: Int, take season: Season) -> Season {
+  played_until(day, season, _ => {})
+}
+
+// Returns a season in which the player has done nothing but let night fall.
+pub fn on_day(day: Int, seed: Int) -> Season { slept_until(day, Season(seed)) }
+
+pub fn replace_wilted(edit season: Season) {
+  for place in 0..place_count { season.freshen(place) }
+}
+
+// Returns a day on which the flowers of this layout are about to spend their third night out. That
+// comes round every three days, since they're replaced whenever they wilt.
+pub fn before_wilting(layout: [(Place, Item)], day: Int = 3) -> Season {
+  require day % 3 == 0
+
+  played_until(day, season_of(layout), it => replace_wilted(edit it))
+}
+
+// It's day 4. He has just moved a flower from the corner to spot 28, and it has wilted. So there's
+// something to replace, a move to put back and a full basket.
+pub fn busy_morning() -> Season {
+  var season = before_wilting([(28, item(:large, :red, :flower))])
+  season.rearrange(28, corner)
+  slept_until(4, season)
 }
 
 // Returns the morning of her first wish, with only these objects. No play could lead to every such
 // morning, so this edits a save.
 pub fn day_5_with(layout: [(Place, Item)], wishes: [Wish; 5] = sample_wishes) -> Season {
   // These finds use up the ids that ground_of gives out, as a save's rules require.
-  var season =
-    season_of(List.filled(place_count, (Place(34), item(:small, :blue, :cap))), wishes: wishes)
-  for _ in 1..5 { season.end_day() }
-
+  finds = List.filled(place_count, (Place(34), item(:small, :blue, :cap)))
+  season = slept_until(5, season_of(finds, wishes: wishes))
   saved = json.encode(season).replace(json.encode(season.ground), json.encode(ground_of(layout)))
   json.try_decode<Season>(saved) else panic("the edited save was refused")
 }
 
 // A player who knows his taste keeps making the best change, until none helps.
 pub fn arrange_well(edit season: Season) {
-  for place in 0..place_count { season.freshen(place) }
+  replace_wilted(edit season)
   while best_swap(season) is some((from, to)) { season.rearrange(from, to) }
 }
 

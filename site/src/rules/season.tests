@@ -1,4 +1,4 @@
-import ./samples { item, sample_taste, season_of, three_greens }
+import ./samples { item, replace_wilted, sample_taste, season_of, three_greens, two_flowers }
 import ./visitor { Stay, is_won, stay_after }
 
 type Step = rearrange(Place, Place) | freshen(Place) | end_day
@@ -14,7 +14,7 @@ test "every season has a bird with a taste of his own" {
 }
 
 test "a flower wilts after three nights, and can be replaced before he throws it out" {
-  var season = season_of([(0, item(:small, :blue, :flower)), (2, item(:small, :white, :flower))])
+  var season = season_of(two_flowers())
   for _ in 0..3 {
     expect season.ground.at(0)?.name() == "small blue flower"
     season.freshen(0)
@@ -53,16 +53,13 @@ test "nothing changes once the season is over" {
     (6, item(:small, :yellow, :berry)),
   ])
   for day in 1..last_day {
-    if day == 5 {
-      for place in places.all() { season.freshen(place) }
-    }
-
+    if day == 5 { replace_wilted(edit season) }
     season.end_day()
   }
 
   ended = copy season
   expect ended.ground.count_wilted() == 1
-  for place in places.all() { season.freshen(place) }
+  replace_wilted(edit season)
   season.rearrange(0, 1)
   season.end_day()
   expect season.is_over() and season == ended

@@ -1,5 +1,7 @@
 import ./places { Place, basket_start, stage_size, place_count }
-import ./samples { arrange_well, item, outwit, sample_taste, season_of }
+import ./samples {
+  arrange_well, item, outwit, played_until, replace_wilted, sample_taste, season_of,
+}
 import ./items { Item }
 import ./forage
 import ./taste
@@ -7,17 +9,12 @@ import ./taste
 fn last_stay(played: Season) -> Stay { stay_after(played, played.nights.size) }
 
 fn final_stay(take played: Season, play: fn(edit Season)) -> Int {
-  while not played.is_over() {
-    play(edit played)
-    played.end_day()
-  }
-
-  last_stay(played).seconds()
+  last_stay(played_until(10, played, play)).seconds()
 }
 
 // This player fills the first empty spots, and replaces what has wilted, but learns nothing.
 fn arrange_blindly(edit played: Season) {
-  for place in 0..place_count { played.freshen(place) }
+  replace_wilted(edit played)
   for from in basket_start..place_count {
     to = played.ground.places[..stage_size].find(none) else return
     played.rearrange(from, to)
@@ -49,13 +46,7 @@ fn ending_with(feathers: Int) -> Season {
     (spot, item(bulk, color, if spot < feathers { :feather } else { :shell }))
   })
 
-  var played = season_of(layout, wishes: none)
-  while not played.is_over() {
-    expect not is_won(played)
-    played.end_day()
-  }
-
-  played
+  played_until(10, season_of(layout, wishes: none), it => { expect not is_won(it) })
 }
 
 test "with no wishes, exactly five minutes wins her, but only at the last dawn" {
