@@ -1,6 +1,7 @@
 import test_tabs { BrowserTab, css, open_tab, wait }
 import ./browsing {
-  name_at, open_save, open_season, place, read_save, save_of, sleep_on_it, write_save,
+  name_at, open_save, open_season, place, read_save, save_of, sleep_on_it, sleep_through,
+  write_save,
 }
 import ./rules/samples { busy_morning, item, on_day, season_of, slept_until }
 
@@ -22,6 +23,23 @@ test "a save that can't be read isn't written over just by opening the page" {
   tab = open_save(unreadable)
   expect tab.is_visible("Day 1 of 10")
   expect read_save(tab) == unreadable
+}
+
+test "a save that breaks the rules is refused, and a new season begins" {
+  tab = open_season(slept_until(2, season_of([(0, item(:small, :green, :shell))])))
+  expect tab.is_visible("Day 2 of 10")
+
+  // A bird who likes green would never have thrown that shell out.
+  write_save(tab, read_save(tab).replace(`"colors":["blue"`, `"colors":["green"`))
+  tab.reload()
+  expect tab.is_visible("Day 1 of 10")
+}
+
+test "two tabs that both let night fall spend just one" {
+  tab = open_season(season_of([]))
+  write_save(tab, save_of(slept_until(2, season_of([]))), is_heard: false)
+  sleep_on_it(tab)
+  expect tab.is_visible("Day 2 of 10")
 }
 
 test "a tab that hasn't heard of a new bird neither spends nor acts out his night" {
@@ -156,4 +174,11 @@ test "the game can be played and begun again, whatever is wrong with the storage
   expect tab.texts(css(".day")) == ["Day 2 of 10"]
   use(tab, :start_over)
   expect tab.texts(css(".day")) == ["Day 1 of 10"]
+}
+
+test "the game goes on when the browser can't save it" {
+  tab = open_tab("/")
+  tab.set_storage_full(true)
+  sleep_through(tab, 2)
+  expect tab.is_visible("Day 3 of 10")
 }

@@ -2,7 +2,7 @@ import test_tabs { BrowserTab, css }
 import ./browsing { carry, distance, open_morning_after, place }
 import ./rules/night { moves_per_night }
 import ./rules/places { Place, basket_start, stage_size }
-import ./rules/samples { item }
+import ./rules/samples { item, three_faults, two_to_trade }
 import ./rules/season { Season }
 
 fn between(a: Point, b: Point, share: F64) -> Point {
@@ -200,4 +200,39 @@ test "two trades whose tracks cross each have a whole number" with test_tabs {
   expect tab.count(css(".move-number ~ .trail")) == 0
   carry(tab, 34, 2)
   expect tab.texts(css(".move-number")) == ["2"] and drawn_numbers(tab) == [numbers[1]]
+}
+
+test "each move has a numbered track, until its start is covered" with test_tabs {
+  tab = open_morning_after(three_faults())
+  expect tab.texts(css(".move-number")) == ["1", "2", "3"]
+  carry(tab, 34, 7)
+  expect tab.texts(css(".move-number")) == ["1", "2"]
+}
+
+test "a track runs from where the object was to where it is now" with test_tabs {
+  tab = open_morning_after([(7, item(:large, :blue, :shell))])
+  expect tab.count(css(".ghost-item .tint-blue")) == 1
+  expect distance(tab, css(".ghost-item"), place(7)) < 15.0
+  expect distance(tab, css(".trail .arrow"), place(24)) < 60.0
+}
+
+test "a track to the heap points at the object that he threw there" with test_tabs {
+  tab = open_morning_after([(7, item(:small, :green, :shell))])
+
+  // The arrow stops 8 short of the shell, whose radius is 15.
+  transform = tab.attribute(css(".trail .arrow"), "transform") else panic("there's no arrow")
+  numbers =
+    transform.replace("(", " ").replace(")", " ").words().list().filter_map(it => it.to_float())
+  tip = plan.Point { x: numbers[0], y: numbers[1] }
+  expect tip.distance_to(plan.on_heap(0)).round() == 23.0
+}
+
+test "a trade's track has one number and an arrow to each spot, until either is changed"
+    with test_tabs {
+  tab = open_morning_after(two_to_trade())
+  expect tab.texts(css(".move-number")) == ["1"] and tab.count(css(".trail .arrow")) == 2
+  expect distance(tab, css(".track + .arrow"), place(0)) < 45.0
+  expect distance(tab, css(".arrow + .arrow"), place(31)) < 45.0
+  carry(tab, 34, each(0, 31))
+  expect tab.count(css(".trail")) == 0
 }

@@ -47,6 +47,15 @@ pub fn two_flowers() -> List<(Place, Item)> {
   [(0, item(:small, :blue, :flower)), (2, item(:small, :white, :flower))]
 }
 
+// He throws out the cap, places the gift and then moves the shell.
+pub fn three_faults() -> List<(Place, Item)> {
+  [
+    (7, item(:large, :blue, :shell)),
+    (20, item(:small, :green, :cap)),
+    (32, item(:small, :white, :berry)),
+  ]
+}
+
 // Each object gets the number of its place as its id.
 pub fn ground_of(layout: [(Place, Item)]) -> Ground {
   var ground = Ground()
