@@ -44,6 +44,9 @@ pub fn name_at(tab: BrowserTab, number: Place) -> Text {
   label.cut_text(": ").1 else panic("a place's label has no contents")
 }
 
+// Returns the line under the picture.
+pub fn hint_in(tab: BrowserTab) -> Text { tab.texts(css(".hint")).join("") }
+
 pub fn point_at_place(tab: BrowserTab, number: Place) {
   at = plan.point_of(number)
   tab.point_at(css(".stage"), at.x, at.y)

@@ -31,6 +31,13 @@ test "sizes that grow with distance look even, and he's never proud of an eyesor
     == ["From here everything looks about the same size. It's a fine illusion."]
 }
 
+test "of objects that suit him equally, he's proudest of the earliest, whatever their neighbors" {
+  red = item(:small, :red, :shell)
+  tab = open_with([(2, item(:small, :white, :shell)), (4, red), (5, red)])
+  tab.click("Her view")
+  expect tab.is_visible("Of all of it, he's proudest of the small white shell.")
+}
+
 test "nightfall brings back the stage, where he can be watched" {
   tab = open_with([])
   tab.click("Her view")

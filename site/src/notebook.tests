@@ -1,6 +1,8 @@
 import test_tabs { BrowserTab, css }
-import ./browsing { distance, open_season, open_with, place, sleep_through }
-import ./rules/samples { item, on_day }
+import ./browsing {
+  distance, open_morning_after, open_season, open_with, place, sleep_on_it, sleep_through,
+}
+import ./rules/samples { corner, item, on_day }
 
 with test_tabs
 
@@ -21,6 +23,20 @@ test "the notebook tallies where he took things, and not where they came from" {
   // The white flower is on the heap because it wilted, and nothing else has been tallied.
   expect tab.count(css(".discarded .tint-white")) == 1
   expect tab.texts(css(".tally")).join("") == "|||||"
+}
+
+test "a tally has up to five strokes, and then becomes a figure" {
+  boxes = ["red goes right", "large goes in row 4"]
+  tab = open_morning_after([(corner, item(:large, :red, :shell))])
+  for day in 3..=7 {
+    tab.click("Put it back my way")
+    sleep_on_it(tab)
+    if day == 6 { expect boxes.all(box => tally(tab, box) == "|||||") }
+  }
+
+  for box in boxes {
+    expect tally(tab, box) == "6" and tab.attribute(box, "aria-description") == "seen 6 times"
+  }
 }
 
 test "a guess is chalked on the stage, replaces those it contradicts, and can be rubbed out" {
@@ -58,4 +74,11 @@ test "a tick is kept on any day or night before the ending" {
   tab.click("blue goes left")
   tab.reload()
   expect tab.count(css(".box[title='blue goes left'][aria-pressed=true]")) == 1
+}
+
+test "at the ending, a screen reader is told which boxes are true" {
+  tab = open_with([(0, item(:small, :blue, :shell))])
+  sleep_through(tab, 9)
+  expect tab.name_of(css(".box[title='blue goes far left']")) == "It's true that blue goes far left"
+  expect tab.name_of(css(".box[title='blue goes left']")) == "blue goes left"
 }

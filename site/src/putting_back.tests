@@ -194,6 +194,17 @@ test "it's offered after a throw and a move, and takes back only the move" {
   expect tab.count(css(".discarded .tint-green")) == 1 and tab.has_text(css(".hint"), heap_note)
 }
 
+test "of two gifts, the one that he placed goes back to its own place on the leaf" {
+  tab = open_morning_after([(32, item(:small, :green, :shell)), (33, item(:small, :blue, :shell))])
+  expect tab.texts(css(".report li")) == [
+    "He threw the small green shell on his heap.",
+    "He took the small blue shell from the gift leaf to far left row 1.",
+  ]
+  expect tab.is_visible("He has one small note") and tab.is_visible("She stayed 10 s")
+  tab.click(button)
+  expect laid_out(tab) == ["33: small blue shell"]
+}
+
 test "the keyboard can press it, and goes on from the same place among the buttons" {
   (key, neighbor) = each(("tab", "Let night fall"), ("shift+tab", "Replace 1 wilted"))
   tab = open_season(busy_morning())

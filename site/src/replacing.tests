@@ -1,6 +1,6 @@
 // The button that replaces what has wilted.
 import test_tabs { css, wait }
-import ./browsing { name_at, open_with, sleep_through }
+import ./browsing { name_at, open_with, place, sleep_through }
 import ./rules/places { Place }
 import ./rules/samples { item, two_flowers }
 
@@ -27,4 +27,14 @@ test "a gift that wilts while he's busy is counted and replaced too" {
   wait_out_daybreak()
   tab.click("Replace 1 wilted")
   expect name_at(tab, 32) == "small blue flower"
+}
+
+test "a wilted flower in the basket is replaced there" {
+  tab = open_with([(0, item(:small, :blue, :flower))])
+  sleep_through(tab, 3)
+  tab.drag(place(0), place(34))
+  expect name_at(tab, 34) == "wilted small blue flower"
+  wait_out_daybreak()
+  tab.click("Replace 1 wilted")
+  expect name_at(tab, 34) == "small blue flower" and not tab.has_text(css(".buttons"), "Replace")
 }
