@@ -70,12 +70,12 @@ test "he may trade on an old season's remaining nights" {
 
 test "a night that an earlier version saved can be put back" {
   tab = open_save(on_day_2)
-  expect tab.count(css(".trail")) == 3
+  expect tab.count(css(".track")) == 3
   tab.click("Put it back my way")
   tab.reload()
   expect [0, 2, 20, 31, 32].map(place => name_at(tab, place))
     == ["large yellow shell", "empty", "empty", "small blue shell", "small white berry"]
-  expect tab.count(css(".trail")) == 0 and tab.is_visible("She stayed 30 s")
+  expect tab.count(css(".track")) == 0 and tab.is_visible("She stayed 30 s")
 }
 
 test "a trade can be put back in a season with no wishes" {

@@ -1,6 +1,7 @@
 // Acts out a night that has already been decided and saved. In the first beat the light goes, each
 // move then takes one beat to fetch and one to carry, and in the last he hops home.
 import ./art/plan { Point }
+import ./art/track { trips }
 import ./rules/ground { Ground }
 import ./rules/items { Item }
 import ./rules/night { Night }
@@ -41,18 +42,4 @@ pub fn Playback.pose(self) -> Pose {
     at: if @beat % 2 == 1 { trip.from } else { trip.to },
     faces_right: trip.to.x > trip.from.x,
   }
-}
-
-pub data Trip { from: Point, to: Point }
-
-// Returns where each move begins and ends in the picture, given how large the heap was at dusk.
-pub fn trips(night: Night, heap_size: Int) -> List<Trip> {
-  var found = List<Trip>(), top = heap_size
-  for move in night.moves {
-    to = if move.to is some(spot) { plan.point_of(spot) } else { plan.on_heap(top) }
-    if move.to is none { top += 1 }
-    found.push(Trip { from: plan.point_of(move.from), to })
-  }
-
-  found
 }

@@ -17,12 +17,6 @@ test "he fetches each object, carries it to its new place, and then goes home" {
   expect poses.map(pose => pose.faces_right) == [false, true, true, false, false, false]
 }
 
-test "what he throws out lands on top of what's already on the heap" {
-  evening = season_of([(0, item(:small, :green, :cap)), (1, item(:small, :green, :cap))])
-  thrown = trips(night.tidy(evening.taste, evening.ground), 4)
-  expect thrown.map(trip => trip.to) == [plan.on_heap(4), plan.on_heap(5)]
-}
-
 test "the night is acted out a move at a time, and ends by itself" with test_tabs {
   tab = open_with(three_faults())
   tab.click("Let night fall")

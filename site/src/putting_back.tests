@@ -26,11 +26,11 @@ const trade =
 test "a trade is put back and stays in the record, and he makes it again" {
   tab = open_morning_after(two_to_trade())
   finds = basket(tab)
-  expect tab.count(css(".trail")) == 1 and not finds.has("empty")
+  expect tab.count(css(".track")) == 1 and not finds.has("empty")
   tab.click(button)
   for _ in 0..2 {
     expect laid_out(tab) == ["0: large yellow shell", "31: small blue shell"]
-    expect tab.count(css(".trail")) == 0 and not tab.is_visible(button) and basket(tab) == finds
+    expect tab.count(css(".track")) == 0 and not tab.is_visible(button) and basket(tab) == finds
     expect tab.texts(css(".report li")) == [trade] and tab.is_visible("She stayed 20 s")
     expect tab.texts(css(".tally")).join("") == "||||"
     tab.reload()
@@ -38,7 +38,7 @@ test "a trade is put back and stays in the record, and he makes it again" {
 
   sleep_on_it(tab)
   expect tab.is_visible("Day 3 of 10") and tab.texts(css(".report li")) == [trade]
-  expect tab.is_visible(button) and tab.count(css(".trail")) == 1
+  expect tab.is_visible(button) and tab.count(css(".track")) == 1
 }
 
 test "a gift that he moved twice goes back to the leaf, and no track comes back that day" {
@@ -52,13 +52,13 @@ test "a gift that he moved twice goes back to the leaf, and no track comes back 
     "He moved the small red shell from far left row 1 to right row 1.",
     "He moved the small blue bottle cap from far left row 2 to far left row 1.",
   ]
-  expect tab.count(css(".trail")) == 3
+  expect tab.count(css(".track")) == 3
   tab.click(button)
   expect laid_out(tab) == ["0: small red shell", "1: small blue shell", "32: small blue bottle cap"]
-  expect tab.count(css(".trail")) == 0 and tab.is_visible("She stayed 31 s")
+  expect tab.count(css(".track")) == 0 and tab.is_visible("She stayed 31 s")
   carry(tab, 32, 20)
   tab.reload()
-  expect tab.count(css(".trail")) == 0
+  expect tab.count(css(".track")) == 0
 }
 
 test "a wilted flower is still wilted when it's put back" {
@@ -151,7 +151,7 @@ test "what's being held is let go" {
   tab.click(place(34))
   expect tab.count(css(".held")) == 1
   tab.click(button)
-  expect tab.count(css(".held")) == 0 and tab.count(css(".trail")) == 0
+  expect tab.count(css(".held")) == 0 and tab.count(css(".track")) == 0
 }
 
 const heap_note = "What he threw out stays on his heap."
@@ -181,7 +181,7 @@ test "it isn't offered if all he did was throw something out" {
   for _ in 0..2 {
     expect tab.texts(css(".report li")) == ["He threw the small green shell on his heap."]
     expect tab.is_visible("Day 2 of 10") and not tab.is_visible(button)
-    expect tab.count(css(".trail")) == 1
+    expect tab.count(css(".track")) == 1
     tab.reload()
   }
 }

@@ -27,7 +27,7 @@
 
 .piece.discarded > g { opacity: .85 }
 .wilt-mark { fill: none; stroke: #3a2410; stroke-width: 1; stroke-dasharray: 2 2 }
-.holding .trails { opacity: .3 }
+.holding .tracks { opacity: .3 }
 
 .darkness { fill: #081038; opacity: 0; transition: opacity .8s }
 .night .darkness { opacity: .66 }

@@ -12,7 +12,7 @@ import ./hand
 import ./pieces { Piece, pieces_of }
 import ./rules/places { Place, basket_start, place_count }
 import ./rules/visitor
-import ./trails { Trails }
+import ./tracks { Tracks }
 import ./wording
 import ./young_males { Onlookers }
 
@@ -42,7 +42,7 @@ pub view Stage() {
         <WishMark color={wish.color} at={plan.point_of(wish.spot)} radius={40.0}/>
       }
       if not game.is_night {
-        <g class="trails"><Trails/></g>
+        <g class="tracks"><Tracks/></g>
         <Onlookers/>
       }
       if visitor.is_won(game.current) { <Bride/> }
