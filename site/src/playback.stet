@@ -4,6 +4,7 @@ import ./art/plan { Point }
 import ./art/track { trips }
 import ./rules/ground { Ground }
 import ./rules/items { Item }
+import ./rules/moves { thrown_by }
 import ./rules/night { Night }
 import ./rules/season { Season }
 
@@ -23,8 +24,7 @@ pub fn Playback.heap(self) -> List<Item> {
   claim result.starts_with(@evening.heap)
   claim if @beat == @last_beat() { result == @evening.heap + @night.rejected() }
 
-  thrown = @night.moves[..@beat / 2].filter(move => move.to is none)
-  @evening.heap + thrown.map(move => move.item)
+  @evening.heap + thrown_by(@night.moves[..@beat / 2])
 }
 
 // Whatever is on the heap in one beat is still there in the next.

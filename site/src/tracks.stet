@@ -29,7 +29,7 @@ fn is_rubbed_out(move: Move, night: Night) -> Bool {
 
 view TrackArt(move: Move, track: Track) {
   <g class="track">
-    if not track.is_trade and game.ground.at(move.from) is none { <Ghost move={move}/> }
+    if not move.is_trade() and game.ground.at(move.from) is none { <Ghost move={move}/> }
     <path class="dots" d={track.path()}/>
     for i, tip in track.tips() key i { <Arrow tip={tip} heading={track.heading_at(tip)}/> }
   </g>

@@ -33,19 +33,23 @@ pub fn place_label(ground: Ground, place: Place, wish: Wish?) -> Text {
 
 pub fn move_sentence(move: Move) -> Text {
   name = move.item.name()
-  to = move.to else return "He threw the {name} on his heap."
-  from = Spot.of(move.from) else return "He took the {name} from the gift leaf to {spot_name(to)}."
-  if move.partner is some(other) {
-    return "He traded the {name} in {spot_name(from)} with the {other.name()} in {spot_name(to)}."
+  match move.kind() {
+    :throw => "He threw the {name} on his heap."
+    :plain(to) => plain_move_sentence(name, move.from, to)
+    :trade(to, other) =>
+      "He traded the {name} in {spot_name(move.from)} with the {other.name()} in {spot_name(to)}."
   }
+}
 
+fn plain_move_sentence(name: Str, start: Place, to: Spot) -> Text {
+  from = Spot.of(start) else return "He took the {name} from the gift leaf to {spot_name(to)}."
   if spot_name(from) == spot_name(to) { return "He nudged the {name} along {spot_name(to)}." }
   "He moved the {name} from {spot_name(from)} to {spot_name(to)}."
 }
 
 // Placing a gift is no criticism of the player, so it doesn't count here.
 pub fn verdict(night: Night) -> Str {
-  match night.moves.count(move => move.from < stage_size or move.to is none) {
+  match night.moves.count(move => move.from < stage_size or move.is_throw()) {
     0 => if night.moves.is_empty() { "He agrees" } else { "He accepts your gift" }
     1 => "He has one small note"
     else => "He disagrees"

@@ -10,8 +10,12 @@ pub data Trip { from: Point, to: Point }
 pub fn trips(night: Night, heap_size: Int) -> List<Trip> {
   var found = List<Trip>(), top = heap_size
   for move in night.moves {
-    to = if move.to is some(spot) { plan.point_of(spot) } else { plan.on_heap(top) }
-    if move.to is none { top += 1 }
+    to = match move.kind() {
+      :throw => plan.on_heap(top)
+      :plain(spot) | :trade(spot, _) => plan.point_of(spot)
+    }
+
+    if move.is_throw() { top += 1 }
     found.push(Trip { from: plan.point_of(move.from), to })
   }
 
@@ -27,11 +31,7 @@ pub fn tracks_of(night: Night, heap_size: Int) -> List<Track> {
   for i, trip in trips(night, heap_size) {
     move = night.moves[i]
     tracks.push(
-      if move.partner is none {
-        one_way_track(trip, move.item.look.bulk)
-      } else {
-        trade_track(trip)
-      }
+      if move.is_trade() { trade_track(trip) } else { one_way_track(trip, move.item.look.bulk) }
     )
   }
 

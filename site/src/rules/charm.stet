@@ -9,11 +9,11 @@ import ./places { Place }
 import ./taste { Taste }
 
 pub proof fn leaves_something_elsewhere(taste: Taste, night: Night) {
-  require night.only_improves(taste) and night.moves.any(move => move.to is not none)
+  require night.only_improves(taste) and night.moves.any(move => not move.is_throw())
   claim not is_part_of(night.dawn(), night.dusk())
 
   prove every i, move in night.moves {
-    charm(taste, night.grounds[i + 1]) >= charm(taste, night.grounds[i]) + Int(move.to is not none)
+    charm(taste, night.grounds[i + 1]) >= charm(taste, night.grounds[i]) + Int(not move.is_throw())
   } by {
     move_adds_charm(taste, night.grounds[i], move)
   }
@@ -59,10 +59,10 @@ proof fn score_is_charm_less_cost(taste: Taste, ground: Ground) {
 
 proof fn move_adds_charm(taste: Taste, ground: Ground, move: Move) {
   require move.is_possible(ground) and taste.score(move.applied_to(ground)) > taste.score(ground)
-  claim charm(taste, move.applied_to(ground)) >= charm(taste, ground) + Int(move.to is not none)
+  claim charm(taste, move.applied_to(ground)) >= charm(taste, ground) + Int(not move.is_throw())
 
   after = move.applied_to(ground)
-  if move.to is some(spot) {
+  if move.kind() is :plain(spot) | :trade(spot, _) {
     // The score rises and the cost doesn't change, so the gain is all charm.
     score_is_charm_less_cost(taste, ground)
     score_is_charm_less_cost(taste, after)

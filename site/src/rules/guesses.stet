@@ -29,7 +29,7 @@ fn Guess.is_borne_out_by(self, move: Move) -> Bool {
   look = move.item.look
   match self {
     :wedge(wedge, color) => look.color == color and move.to.map(places.wedge_of) == wedge
-    :outcast(color) => look.color == color and move.to is none and not move.item.is_wilted()
+    :outcast(color) => look.color == color and move.is_throw() and not move.item.is_wilted()
     :row(row, bulk) => look.bulk == bulk and move.to.map(places.row_of) == row
     :treasure(_) => false
   }

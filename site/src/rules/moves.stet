@@ -4,9 +4,41 @@ import ./items { Item }
 import ./places { Place, Spot, basket_start, stage_size }
 import ./taste { Taste }
 
-// He carries an object to an empty spot on the stage, or if `to` is none, to his heap. In a trade,
-// `partner` is the object that was at `to`, which is the later of the two spots.
+// This is a move as a save holds it. To tell one kind of move from another, ask `kind`.
 pub data Move { item: Item, from: Place, to: Spot?, partner: Item? = none }
+
+// A throw takes an object to his heap, and a plain move takes it to an empty spot on the stage. A
+// trade exchanges it with its partner, which is in the later of their two spots.
+pub type MoveKind = throw | plain(to: Spot) | trade(to: Spot, partner: Item)
+
+pub fn Move.kind(self) -> MoveKind {
+  // Other claims rest on this, so it has to be right by itself.
+  claim match result {
+    :throw => @to is none
+    :plain(to) => @to == to and @partner is none
+    :trade(to, partner) => @to == to and @partner == partner
+  }
+
+  to = @to else return :throw
+  if @partner is some(partner) { :trade(to, partner) } else { :plain(to) }
+}
+
+pub fn Move.is_throw(self) -> Bool {
+  claim result == (@to is none)
+
+  @kind() is :throw
+}
+
+pub fn Move.is_trade(self) -> Bool {
+  claim result == (@to is not none and @partner is not none)
+
+  @kind() is :trade(_, _)
+}
+
+// Returns the objects that these moves put on his heap, in order.
+pub fn thrown_by(moves: [Move]) -> List<Item> {
+  moves.filter(move => move.is_throw()).map(move => move.item)
+}
 
 pub fn Move.is_possible(self, ground: Ground) -> Bool {
   // He can take anything from the stage's 32 spots or the leaf's two, and nothing from the basket.
@@ -34,17 +66,17 @@ pub fn Move.is_possible(self, ground: Ground) -> Bool {
 // He only trades objects that are both fresh and of colors that he likes.
 pub spec fn Move.is_open_to(self, taste: Taste, ground: Ground) -> Bool {
   @is_possible(ground)
-    and (@partner is not some(other) or not (taste.dislikes(@item) or taste.dislikes(other)))
+    and (@kind() is not :trade(_, other) or not (taste.dislikes(@item) or taste.dislikes(other)))
 }
 
 // Returns the journey of each object that this moves, as a move of its own.
 pub fn Move.legs(self) -> List<Move> {
   there = Move { ..self, partner: none }
-  (some(other), some(spot)) = (@partner, @to) else return [there]
+  :trade(spot, other) = @kind() else return [there]
   [there, Move { item: other, from: spot, to: Spot(@from) }]
 }
 
-pub fn Move.throws_out(self, id: Int) -> Bool { @to is none and @item.id == id }
+pub fn Move.throws_out(self, id: Int) -> Bool { @is_throw() and @item.id == id }
 
 pub fn Move.applied_to(self, ground: Ground) -> Ground {
   // A move adds no object, and takes away only the one that goes to the heap.
@@ -69,9 +101,9 @@ pub fn Move.applied_to(self, ground: Ground) -> Ground {
   }
 
   var after = ground
-  match @to {
-    some(spot) => after.swap(@from, spot)
-    none => after.put(@from, none)
+  match @kind() {
+    :throw => after.put(@from, none)
+    :plain(to) | :trade(to, _) => after.swap(@from, to)
   }
 
   after
@@ -88,14 +120,14 @@ pub fn best_move(taste: Taste, ground: Ground) -> Move? {
     move.is_open_to(taste, ground) and taste.score(move.applied_to(ground)) > taste.score(ground)
   }
 
-  claim if result is some(move) and move.to is none { taste.dislikes(move.item) }
+  claim if result is some(move) and move.is_throw() { taste.dislikes(move.item) }
   claim if result is some(move) { is_unbeaten(taste, ground, move) }
   claim if result is some(move) { waits_its_turn(taste, ground, move) }
   claim if result is none { is_content(taste, ground) }
 
-  choices = carries(ground) + trades(taste, ground)
+  choices = throws_and_plain_moves(ground) + trades(taste, ground)
   best = try choices.max_by(move => taste.score(move.applied_to(ground)))
-  proof if best.to is none and not taste.dislikes(best.item) {
+  proof if best.is_throw() and not taste.dislikes(best.item) {
     keeps_what_he_likes(taste, ground, best)
   }
 
@@ -113,10 +145,10 @@ pub spec fn is_unbeaten(taste: Taste, ground: Ground, move: Move) -> Bool {
 
 // He only makes a trade if every move that's as good is a trade too, and none has earlier spots.
 pub spec fn waits_its_turn(taste: Taste, ground: Ground, move: Move) -> Bool {
-  move.partner is none or every other: Move {
+  not move.is_trade() or every other: Move {
     if other.is_open_to(taste, ground)
         and taste.score(other.applied_to(ground)) == taste.score(move.applied_to(ground)) {
-      other.partner is not none and rank_of(move) <= rank_of(other)
+      other.is_trade() and rank_of(move) <= rank_of(other)
     }
   }
 }
@@ -138,15 +170,15 @@ pub spec fn is_content(taste: Taste, ground: Ground) -> Bool {
   }
 }
 
-fn carries(ground: Ground) -> List<Move> {
+fn throws_and_plain_moves(ground: Ground) -> List<Move> {
   claim every move: Move {
-    result.has(move) == (move.partner is none and move.is_possible(ground))
+    result.has(move) == (not move.is_trade() and move.is_possible(ground))
   }
 
   var moves = List<Move>()
   for from in 0..basket_start {
     invariant every move: Move {
-      moves.has(move) == (move.partner is none and move.is_possible(ground) and move.from < from)
+      moves.has(move) == (not move.is_trade() and move.is_possible(ground) and move.from < from)
     }
 
     item = ground.at(from) else continue
@@ -154,7 +186,7 @@ fn carries(ground: Ground) -> List<Move> {
     for to in 0..stage_size {
       invariant every move: Move {
         moves.has(move)
-          == (move.partner is none
+          == (not move.is_trade()
             and move.is_possible(ground)
             and (move.from < from
               or (move.from == from and (move.to is not some(spot) or spot < to))))
@@ -169,7 +201,7 @@ fn carries(ground: Ground) -> List<Move> {
 
 fn trades(taste: Taste, ground: Ground) -> List<Move> {
   claim every move: Move {
-    result.has(move) == (move.partner is not none and move.is_open_to(taste, ground))
+    result.has(move) == (move.is_trade() and move.is_open_to(taste, ground))
   }
 
   claim are_in_order(result)
@@ -181,9 +213,7 @@ fn trades(taste: Taste, ground: Ground) -> List<Move> {
     for to in from + 1..stage_size {
       invariant every move: Move {
         moves.has(move)
-          == (move.partner is not none
-            and move.is_open_to(taste, ground)
-            and rank_of(move) < 32 * from + to)
+          == (move.is_trade() and move.is_open_to(taste, ground) and rank_of(move) < 32 * from + to)
       }
 
       partner = ground.at(to) else continue
@@ -196,7 +226,7 @@ fn trades(taste: Taste, ground: Ground) -> List<Move> {
 
 // Throwing out a fresh object of a color that he likes never improves anything, so he never does.
 pub proof fn keeps_what_he_likes(taste: Taste, ground: Ground, move: Move) {
-  require move.is_possible(ground) and move.to is none and not taste.dislikes(move.item)
+  require move.is_possible(ground) and move.is_throw() and not taste.dislikes(move.item)
   claim taste.score(move.applied_to(ground)) <= taste.score(ground)
 
   after = move.applied_to(ground)

@@ -2,7 +2,7 @@
 import json { Json }
 import ./ground { Ground }
 import ./items { Item, are_distinct }
-import ./moves { Move, best_move, is_content, is_unbeaten, waits_its_turn }
+import ./moves { Move, best_move, is_content, is_unbeaten, thrown_by, waits_its_turn }
 import ./places { Place }
 import ./taste { Taste }
 
@@ -22,10 +22,10 @@ pub fn Night.dawn(self) -> Ground { @grounds[@moves.size] }
 
 pub fn Night.rejected(self) -> List<Item> {
   claim every item: Item {
-    result.has(item) == @moves.any(move => move.to is none and move.item == item)
+    result.has(item) == @moves.any(move => move.is_throw() and move.item == item)
   }
 
-  @moves.filter(move => move.to is none).map(move => move.item)
+  thrown_by(@moves)
 }
 
 // Takes his moves back on the next day's ground, last first. It goes by place, since an object may
@@ -37,7 +37,10 @@ pub fn Night.take_back(self, edit ground: Ground) {
   for i, move in reverse @moves {
     invariant @looks_as_before(i, ground) and @leads_back(i, old ground, ground)
 
-    if move.to is some(spot) { ground.swap(move.from, spot) }
+    match move.kind() {
+      :throw => {}
+      :plain(to) | :trade(to, _) => ground.swap(move.from, to)
+    }
   }
 }
 
@@ -46,7 +49,7 @@ spec fn Night.looks_as_before(self, move: Int, ground: Ground) -> Bool {
   every place in 0..34 {
     ground.at(place)?.look
       == if @grounds[move].at(place) is some(item) and every later in move..@moves.size {
-        @moves[later].to is not none or @moves[later].item != item
+        not @moves[later].is_throw() or @moves[later].item != item
       } {
         some(item.look)
       } else {
@@ -78,7 +81,7 @@ pub fn tidy(taste: Taste, dusk: Ground) -> Night {
 
   // He makes three moves, and only stops early when he can find nothing to improve.
   claim result.moves.size == 3 or (result.moves.size < 3 and is_content(taste, result.dawn()))
-  claim every move in result.moves { move.to is not none or taste.dislikes(move.item) }
+  claim every move in result.moves { not move.is_throw() or taste.dislikes(move.item) }
 
   // Each object that was there at dusk is either there at dawn or has been thrown out.
   claim every id: Int {

@@ -168,13 +168,13 @@ pub fn Season.freshen(edit self, place: Place) {
 pub fn Season.can_put_back(self) -> Bool {
   claim result
     == (2 <= @day() <= 9
-      and @nights[@day() - 2].moves.any(move => move.to is not none)
+      and @nights[@day() - 2].moves.any(move => not move.is_throw())
       and every place in 0..34 {
         @ground.at(place)?.look == @nights[@day() - 2].dawn().at(place)?.look
       })
 
   night = @nights.last() else return false
-  only_threw_out = night.moves.all(move => move.to is none)
+  only_threw_out = night.moves.all(move => move.is_throw())
   not @is_over() and not only_threw_out and @ground.is_laid_out_like(night.dawn())
 }
 
