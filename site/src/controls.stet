@@ -2,7 +2,7 @@
 import icons { Icon }
 import ./game
 import ./hand
-import ./rules/season { last_day }
+import ./rules/season { eve_of, last_day }
 
 pub view Controls(is_at_stage: Bool) {
   live threw_out = game.current.nights.last() is some(night) and not night.rejected().is_empty()
@@ -62,7 +62,7 @@ fn hint() -> Text {
     return "Anything wilted will cost him a move to throw out, unless you replace it."
   }
 
-  if game.current.day() == last_day - 1 {
+  if game.current.day() == eve_of(last_day) {
     return "She chooses at dawn, so this is your last chance to help."
   }
 

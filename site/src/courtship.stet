@@ -1,31 +1,31 @@
 // How long the female has stayed on each morning so far.
 import ./game
-import ./rules/season { last_day }
-import ./rules/visitor { Stay, seconds_per_wish, seconds_to_win, stay_after }
+import ./rules/season { first_visit_day, last_day }
+import ./rules/visitor { Stay, latest_stay, seconds_per_wish, seconds_to_win, stay_on }
 import ./wording { duration, stay_length, wish_share }
 
 // A bar this many seconds over the goal fills the chart. It's about the best that a season allows.
 const headroom = 100
 
 pub view Courtship() {
-  live stays = List.filled_by(game.current.nights.size, i => stay_after(game.current, i + 1))
+  live latest = latest_stay(game.current)
   live goal = seconds_to_win(game.current)
 
   <section class="courtship">
     <div>
       <h2>
-        if @stays.last() is some(stay) {
+        if @latest is some(stay) {
           "She stayed {duration(stay.seconds())}"
         } else {
           "She visits at dawn"
         }
       </h2>
-      if @stays.last() is some(stay) and stay.granted > 0 { <Share stay={stay}/> }
+      if @latest is some(stay) and stay.granted > 0 { <Share stay={stay}/> }
       <p>"It takes a visit of {duration(@goal)} on day {last_day} to win her."</p>
     </div>
     <ol aria-label="Her visits" style.--goal="{percent(@goal, @goal)}%">
-      for day in 2..=last_day {
-        visit = @stays.get(day - 2)
+      for day in first_visit_day..=last_day {
+        visit = stay_on(game.current, day)
         <li aria-label="Day {day}: {visit.map(stay_length) else "still to come"}">
           if visit is some(stay) { <Bar stay={stay} goal={@goal}/> }
           <small>"{day}"</small>

@@ -3,8 +3,8 @@ import ./art/item_art { Thumbnail }
 import ./art/miniature { Miniature }
 import ./game
 import ./report { Corrections }
-import ./rules/night { Night }
-import ./rules/visitor { stay_after }
+import ./rules/season { eve_of, first_visit_day, night_before }
+import ./rules/visitor { stay_on }
 import ./wishing { WishOutcome }
 import ./wording { stay_length }
 
@@ -16,7 +16,7 @@ pub view Diary() {
         <p>"Each night's corrections will be written here. Let night fall to begin."</p>
       </section>
     }
-    for i, night in reverse game.current.nights key i { <Entry number={i + 1} night={night}/> }
+    for day in reverse first_visit_day..=game.current.day() { <Entry day={day}/> }
   </div>
 }
 
@@ -38,16 +38,17 @@ view Heap() {
   </section>
 }
 
-view Entry(number: Int, night: Night) {
+// What this day's dawn revealed.
+view Entry(day: Int) {
+  night = night_before(day, game.current.nights) else return
+  stay = stay_on(game.current, day) else return
+
   <section class="entry">
     <div>
-      <h3>"Night {number}"</h3>
+      <h3>"Night {eve_of(day)}"</h3>
       <Corrections night={night}/>
-      <WishOutcome day={number}/>
+      <WishOutcome day={day}/>
     </div>
-    <Miniature
-      display={night.dawn().display()}
-      caption="At dawn she stayed {stay_length(stay_after(game.current, number))}"
-    />
+    <Miniature display={night.dawn().display()} caption="At dawn she stayed {stay_length(stay)}"/>
   </section>
 }

@@ -4,7 +4,7 @@ import widgets/dialog
 import ./art/bird_art { Bird }
 import ./game
 import ./rules/guesses { secret_count }
-import ./rules/visitor { is_won, stay_after }
+import ./rules/visitor { is_won, latest_stay }
 import ./rules/wishes { wish_count }
 
 pub view Outcome() {
@@ -18,9 +18,8 @@ pub view Outcome() {
       <h2>"She flies on"</h2>
       <p>"There's another bower down the gully. He blames you."</p>
     }
-    if game.current.has_wishes() {
-      granted = stay_after(game.current, game.current.nights.size).granted
-      <p>"You granted {granted} of her {wish_count} wishes."</p>
+    if game.current.has_wishes() and latest_stay(game.current) is some(stay) {
+      <p>"You granted {stay.granted} of her {wish_count} wishes."</p>
     }
     if game.guesses.is_empty() {
       <p>"His secrets are all in your notes now."</p>

@@ -15,7 +15,7 @@ pub view Report() {
     } else if game.current.nights.last() is some(night) {
       <h2>{wording.verdict(night)}</h2>
       <Corrections night={night}/>
-      <WishOutcome day={game.current.day() - 1}/>
+      <WishOutcome day={game.current.day()}/>
       <Company/>
     } else {
       <Welcome/>

@@ -2,6 +2,7 @@
 import ./art/wish_art { WishIcon }
 import ./game
 import ./rules/night { moves_per_night }
+import ./rules/season { night_before }
 import ./rules/visitor { seconds_per_wish }
 import ./rules/wishes { first_wish_day, wish_count }
 import ./wording { duration, wish_name }
@@ -25,14 +26,14 @@ pub view TodaysWish() {
   </div>
 }
 
-// What came of the wish that she made on this day, once its night has passed.
+// What came of the wish that was due at this day's dawn.
 pub view WishOutcome(day: Int) {
-  wish = game.current.wish_on(day) else return
-  night = game.current.nights.get(day - 1) else return
+  wish = game.current.wish_due_on(day) else return
+  night = night_before(day, game.current.nights) else return
 
   <p class="wish-outcome">
     "Her wish for {wish_name(wish)}, was "
-    if game.current.is_granted(day) { <strong>"granted"</strong> } else { "missed" }
+    if game.current.is_granted_on(day) { <strong>"granted"</strong> } else { "missed" }
     "."
     if wish.undone_by(night) is some(number) { " He undid it with move {number}." }
   </p>

@@ -34,6 +34,13 @@ pub fn Night.take_back(self, edit ground: Ground) {
   proved require ground.is_laid_out_like(@dawn())
   claim @looks_as_before(0, ground) and @leads_back(0, old ground, ground)
 
+  // If this moves nothing, every object of the dawn was already in its place at dusk.
+  claim if ground == old ground {
+    every place: Place {
+      @dawn().at(place) is none or @dawn().at(place) == @dusk().at(place)
+    }
+  }
+
   for i, move in reverse @moves {
     invariant @looks_as_before(i, ground) and @leads_back(i, old ground, ground)
 

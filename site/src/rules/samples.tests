@@ -6,7 +6,7 @@ import ./items { Bulk, Color, Item, Kind, Look }
 import ./places { Place, place_count }
 import ./season { Season }
 import ./taste { Taste }
-import ./visitor { stay_after }
+import ./visitor { latest_stay }
 import ./wishes { Wish }
 
 // He wants blue, white, red and yellow from left to right, in rows of small, medium, medium and
@@ -157,7 +157,7 @@ pub fn outwit(edit season: Season) {
 // Until the last night only the wish matters, since the stage can be put right the next day.
 fn worth(take plan: Season) -> Int {
   plan.end_day()
-  stay = stay_after(plan, plan.nights.size)
+  stay = latest_stay(plan) else panic("a night has passed")
   if plan.is_over() { stay.seconds() } else { stay.granted }
 }
 

@@ -1,4 +1,7 @@
 // A whole courtship season. The page can only change one through the methods here.
+//
+// A `day` is always the one that the page shows, and it begins at dawn. So a visit, a stay and the
+// outcome of a wish all belong to the day of the dawn at which they happen.
 import json { Json }
 import random
 import ./apprentices { Apprentice, Youngster, is_a_days_work }
@@ -11,7 +14,8 @@ import ./places { Place, basket_size, basket_start }
 import ./taste { Taste, draw_taste }
 import ./wishes { Wish, are_her_own, draw_wishes, first_wish_day, wish_count }
 
-// The female makes up her mind at dawn on this day.
+// The female first looks in after the first night, and makes up her mind at dawn on the last day.
+pub const first_visit_day = 2
 pub const last_day = 10
 
 pub type Season {
@@ -51,7 +55,7 @@ pub type Season {
   // Her wishes never change, and once one is granted or missed, it stays so.
   claim every method { @wishes == old @wishes }
   claim every method {
-    every day in 1..old @day() { @is_granted(day) == (old self).is_granted(day) }
+    every day in 2..=old @day() { @is_granted_on(day) == (old self).is_granted_on(day) }
   }
   // Once she has made up her mind, nothing changes at all.
   claim every pub method {
@@ -64,10 +68,19 @@ fn remembers_truly(apprentice: Apprentice, nights: [Night]) -> Bool {
   apprentice.visits.all(visit => display_on(visit.day, nights) == visit.display)
 }
 
-// The first night ends at the dawn of day 2.
 fn display_on(day: Int, nights: [Night]) -> Display? {
-  if 2 <= day <= nights.size + 1 { nights[day - 2].dawn().display() } else { none }
+  (try night_before(day, nights)).dawn().display()
 }
+
+// Returns the night that ended at this day's dawn, if that has come.
+pub fn night_before(day: Int, nights: [Night]) -> read Night? {
+  claim result == if 2 <= day <= nights.size + 1 { some(nights[day - 2]) } else { none }
+
+  if day < first_visit_day { none } else { nights.get(day - first_visit_day) }
+}
+
+// Returns the day before. The night in between has that day's number, and decides that day's wish.
+pub fn eve_of(day: Int) -> Int { day - 1 }
 
 pub fn Season.new(seed: Int) -> Season {
   claim result.wishes is some(all) and are_her_own(all, result.taste)
@@ -117,15 +130,21 @@ pub fn Season.wish_on(self, day: Int) -> Wish? {
   if first_wish_day <= day <= @day() { (try @wishes).get(day - first_wish_day) } else { none }
 }
 
-// A wish is granted exactly when the stage shows it at the dawn after its own day.
-pub fn Season.is_granted(self, day: Int) -> Bool {
+// Returns the wish that this day's dawn grants or misses.
+pub fn Season.wish_due_on(self, day: Int) -> Wish? {
+  if day > first_wish_day { @wish_on(eve_of(day)) } else { none }
+}
+
+// A wish is granted exactly when the stage shows it at the dawn after she made it.
+pub fn Season.is_granted_on(self, day: Int) -> Bool {
   claim result
-    == (@wish_on(day) is some(wish)
-      and display_on(day + 1, @nights) is some(display)
+    == (6 <= day <= 10
+      and @wish_on(day - 1) is some(wish)
+      and display_on(day, @nights) is some(display)
       and display[wish.spot]?.color == wish.color)
 
-  wish = @wish_on(day) else return false
-  night = @nights.get(day - 1) else return false
+  wish = @wish_due_on(day) else return false
+  night = night_before(day, @nights) else return false
   wish.is_shown_by(night.dawn())
 }
 
@@ -168,10 +187,9 @@ pub fn Season.freshen(edit self, place: Place) {
 pub fn Season.can_put_back(self) -> Bool {
   claim result
     == (2 <= @day() <= 9
-      and @nights[@day() - 2].moves.any(move => not move.is_throw())
-      and every place in 0..34 {
-        @ground.at(place)?.look == @nights[@day() - 2].dawn().at(place)?.look
-      })
+      and @nights.last() is some(last)
+      and last.moves.any(move => not move.is_throw())
+      and every place in 0..34 { @ground.at(place)?.look == last.dawn().at(place)?.look })
 
   night = @nights.last() else return false
   only_threw_out = night.moves.all(move => move.is_throw())

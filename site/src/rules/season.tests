@@ -1,5 +1,5 @@
 import ./samples { item, replace_wilted, sample_taste, season_of, three_greens, two_flowers }
-import ./visitor { Stay, is_won, stay_after }
+import ./visitor { Stay, is_won, stay_on }
 
 type Step = rearrange(Place, Place) | freshen(Place) | end_day
 
@@ -175,5 +175,5 @@ test "it takes 400 seconds to win her, with each granted wish counted once" {
     spend_night_with(edit season, layout)
   }
 
-  expect stay_after(season, 9) == stay and is_won(season) == wins
+  expect stay_on(season, 10) == stay and is_won(season) == wins
 }

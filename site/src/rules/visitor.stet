@@ -1,8 +1,13 @@
 // The female, who looks in at every dawn. Her kind shaped his taste, so she shares it, but she has
 // wishes of her own too.
-import ./season { Season }
+import ./season { Season, first_visit_day, night_before }
 
 pub const seconds_per_wish = 20
+
+// The goal was 300 seconds until she had wishes, which can add 100. A season that was saved before
+// then has no way to earn those, so it keeps the goal that it began with.
+const goal_with_wishes = 400
+const goal_without_wishes = 300
 
 // `score` is his score at that dawn, and `granted` counts her wishes up to and including its own.
 pub data Stay { score: Int, granted: Int }
@@ -21,36 +26,47 @@ pub fn Stay.seconds_from_wishes(self) -> Int {
   @seconds() - Stay { ..self, granted: 0 }.seconds()
 }
 
-// Returns her stay at the dawn that followed this day.
-pub fn stay_after(season: Season, day: Int) -> Stay {
-  require 1 <= day <= season.nights.size
-  claim result.score == season.taste.score(season.nights[day - 1].dawn())
-
-  // Each wish counts once, at its own dawn and at every later one.
-  claim result.granted
-    == Int(day >= 5 and season.is_granted(5))
-      + Int(day >= 6 and season.is_granted(6))
-      + Int(day >= 7 and season.is_granted(7))
-      + Int(day >= 8 and season.is_granted(8))
-      + Int(day >= 9 and season.is_granted(9))
-
-  var granted = 0
-  for earlier in 1..=day {
-    if season.is_granted(earlier) { granted += 1 }
+// Returns her stay at this day's dawn, if she has made that visit.
+pub fn stay_on(season: Season, day: Int) -> Stay? {
+  claim (result is not none) == (2 <= day <= season.day())
+  claim if result is some(stay) {
+    stay.score == season.taste.score(season.nights[day - 2].dawn())
   }
 
-  Stay { score: season.taste.score(season.nights[day - 1].dawn()), granted }
+  // Each wish counts once, at its own dawn and at every later one.
+  claim if result is some(stay) {
+    stay.granted
+      == Int(day >= 6 and season.is_granted_on(6))
+        + Int(day >= 7 and season.is_granted_on(7))
+        + Int(day >= 8 and season.is_granted_on(8))
+        + Int(day >= 9 and season.is_granted_on(9))
+        + Int(day >= 10 and season.is_granted_on(10))
+  }
+
+  night = try night_before(day, season.nights)
+  var granted = 0
+  for earlier in first_visit_day..=day {
+    if season.is_granted_on(earlier) { granted += 1 }
+  }
+
+  Stay { score: season.taste.score(night.dawn()), granted }
 }
+
+// Returns this morning's stay, of which day 1 has none.
+pub fn latest_stay(season: Season) -> Stay? { stay_on(season, season.day()) }
 
 // She chooses him if the last dawn holds her for this long.
 pub fn seconds_to_win(season: Season) -> Int {
-  if season.has_wishes() { 400 } else { 300 }
+  if season.has_wishes() { goal_with_wishes } else { goal_without_wishes }
 }
 
 pub fn is_won(season: Season) -> Bool {
   claim result
     == (season.day() == 10
-      and stay_after(season, 9).seconds() >= if season.has_wishes() { 400 } else { 300 })
+      and stay_on(season, 10) is some(last)
+      and last.seconds() >= if season.has_wishes() { 400 } else { 300 })
 
-  season.is_over() and stay_after(season, season.nights.size).seconds() >= seconds_to_win(season)
+  season.is_over()
+    and latest_stay(season) is some(stay)
+    and stay.seconds() >= seconds_to_win(season)
 }

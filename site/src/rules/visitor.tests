@@ -1,15 +1,13 @@
 import ./places { Place, basket_start, stage_size, place_count }
 import ./samples {
-  arrange_well, item, outwit, played_until, replace_wilted, sample_taste, season_of,
+  arrange_well, item, outwit, played_until, replace_wilted, sample_taste, season_of, slept_until,
 }
 import ./items { Item }
 import ./forage
 import ./taste
 
-fn last_stay(played: Season) -> Stay { stay_after(played, played.nights.size) }
-
 fn final_stay(take played: Season, play: fn(edit Season)) -> Int {
-  last_stay(played_until(10, played, play)).seconds()
+  latest_stay(played_until(10, played, play))?.seconds() else panic("she never came")
 }
 
 // This player fills the first empty spots, and replaces what has wilted, but learns nothing.
@@ -51,7 +49,7 @@ fn ending_with(feathers: Int) -> Season {
 
 test "with no wishes, exactly five minutes wins her, but only at the last dawn" {
   won = ending_with(3)
-  expect last_stay(won).seconds() == 300 and is_won(won)
+  expect latest_stay(won)?.seconds() == 300 and is_won(won)
   expect not is_won(ending_with(2))
 }
 
@@ -59,5 +57,10 @@ test "a stage that's worse than a bare one holds her for no time, and never for 
   var played = season_of(List.filled_by(4, spot => (Place(spot), item(:small, :green, :cap))))
   played.end_day()
   expect sample_taste.score(played.nights[0].dawn()) == -12
-  expect last_stay(played).seconds() == 0
+  expect latest_stay(played)?.seconds() == 0
+}
+
+test "a stay belongs to the day of its dawn, so day 1 and the days to come have none" {
+  played = slept_until(3, season_of([(0, item(:small, :blue, :shell))]))
+  expect List.filled_by(5, day => stay_on(played, day)?.seconds()) == [none, none, 10, 10, none]
 }
