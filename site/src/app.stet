@@ -1,5 +1,6 @@
 import widgets/dialog
 import widgets/tabs
+import ./clock
 import ./controls { Controls }
 import ./courtship { Courtship }
 import ./diary { Diary }
@@ -10,6 +11,7 @@ import ./her_view { HerView }
 import ./notebook { Notebook }
 import ./report { Report }
 import ./rules/season { Season, last_day }
+import ./shown
 import ./stage { Stage }
 import ./young_males { YoungMales }
 
@@ -31,14 +33,14 @@ table Outlook | label: Str {
 var outlook = Outlook.stage
 
 task watch_him_work {
-  run while game.is_night
+  run while clock.is_night
 
   @outlook = :stage
 }
 
 fn look_at(chosen: Outlook) {
   hand.let_go()
-  game.skip_to_dawn()
+  clock.skip_to_dawn()
   @outlook = chosen
 }
 
@@ -46,7 +48,7 @@ view Page() {
   <main class="page dark" on.keydown.escape={hand.let_go()}>
     <header>
       <h1>"The Bowerbird " <em>"Disagrees"</em></h1>
-      <p class="day">"Day {game.current.day()} of {last_day}"</p>
+      <p class="day">"Day {shown.season.day()} of {last_day}"</p>
       <StartOver/>
     </header>
     <div class="clearing">
@@ -61,7 +63,7 @@ view Page() {
       </tabs.Tabs>
       <tabs.Panel id="outlook">
         match @outlook {
-          :stage => <Stage key={game.current.seed}/>
+          :stage => <Stage key={shown.season.seed}/>
           :hers => <HerView/>
           :young => <YoungMales/>
           :diary => <Diary/>
@@ -70,7 +72,7 @@ view Page() {
       <Controls is_at_stage={@outlook == :stage}/>
     </div>
     <aside>
-      if game.current.is_over() { <Outcome/> }
+      if shown.season.is_over() { <Outcome/> }
       <Report/><Courtship/><Notebook/>
     </aside>
   </main>

@@ -1,10 +1,10 @@
 // The player's guesses, chalked on the stage.
 import ./art/plan
-import ./game
 import ./rules/places { column_count }
+import ./shown
 
 pub view Chalk() {
-  for guess in game.guesses key guess {
+  for guess in shown.guesses key guess {
     match guess {
       :wedge(wedge, color) => {
         left = F64(Int(wedge) * 2) - 0.44

@@ -1,15 +1,15 @@
 // How long the female has stayed on each morning so far.
-import ./game
 import ./rules/season { first_visit_day, last_day }
 import ./rules/visitor { Stay, latest_stay, seconds_per_wish, seconds_to_win, stay_on }
+import ./shown
 import ./wording { duration, stay_length, wish_share }
 
 // A bar this many seconds over the goal fills the chart. It's about the best that a season allows.
 const headroom = 100
 
 pub view Courtship() {
-  live latest = latest_stay(game.current)
-  live goal = seconds_to_win(game.current)
+  live latest = latest_stay(shown.season)
+  live goal = seconds_to_win(shown.season)
 
   <section class="courtship">
     <div>
@@ -25,7 +25,7 @@ pub view Courtship() {
     </div>
     <ol aria-label="Her visits" style.--goal="{percent(@goal, @goal)}%">
       for day in first_visit_day..=last_day {
-        visit = stay_on(game.current, day)
+        visit = stay_on(shown.season, day)
         <li aria-label="Day {day}: {visit.map(stay_length) else "still to come"}">
           if visit is some(stay) { <Bar stay={stay} goal={@goal}/> }
           <small>"{day}"</small>

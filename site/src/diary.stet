@@ -1,22 +1,22 @@
 // Every night so far, and all that's on the heap.
 import ./art/item_art { Thumbnail }
 import ./art/miniature { Miniature }
-import ./game
 import ./report { Corrections }
 import ./rules/season { eve_of, first_visit_day, night_before }
 import ./rules/visitor { stay_on }
+import ./shown
 import ./wishing { WishOutcome }
 import ./wording { stay_length }
 
 pub view Diary() {
   <div class="diary">
     <Heap/>
-    if game.current.nights.is_empty() {
+    if shown.season.nights.is_empty() {
       <section>
         <p>"Each night's corrections will be written here. Let night fall to begin."</p>
       </section>
     }
-    for day in reverse first_visit_day..=game.current.day() { <Entry day={day}/> }
+    for day in reverse first_visit_day..=shown.season.day() { <Entry day={day}/> }
   </div>
 }
 
@@ -24,14 +24,14 @@ view Heap() {
   <section>
     <h3>"His discard heap"</h3>
     <p>
-      if game.heap.is_empty() {
+      if shown.heap.is_empty() {
         "He hasn't rejected anything yet."
       } else {
         "What he rejects stays here for good."
       }
     </p>
     <ul class="heap">
-      for item in game.heap {
+      for item in shown.heap {
         <li><Thumbnail look={item.look} is_wilted={item.is_wilted()}/>{item.name()}</li>
       }
     </ul>
@@ -40,8 +40,8 @@ view Heap() {
 
 // What this day's dawn revealed.
 view Entry(day: Int) {
-  night = night_before(day, game.current.nights) else return
-  stay = stay_on(game.current, day) else return
+  night = night_before(day, shown.season.nights) else return
+  stay = stay_on(shown.season, day) else return
 
   <section class="entry">
     <div>

@@ -1,7 +1,9 @@
 // The player's hand. An object can be dragged, or picked up by one press and put down by another.
 import ./art/plan { Point }
+import ./clock
 import ./game
 import ./rules/places { Place }
+import ./shown
 
 // A press that travels no more of the screen's pixels than this is a click with a shaky hand.
 const drag_threshold = 12.0
@@ -19,12 +21,12 @@ var press: Press? = none
 // A browser follows a drag with a click, which mustn't pick the object up again.
 var was_dragged = false
 
-pub live held_item = if @held is some(place) { game.current.ground.at(place) } else { none }
+pub live held_item = if @held is some(place) { shown.ground.at(place) } else { none }
 pub live drop_target = if @dragged_to is some(at) { plan.place_near(at) } else { none }
 
 // The ground can change under the hand, as when another tab plays on, and night can fall.
 task let_go_when_interrupted {
-  restart on game.ground, game.is_night
+  restart on shown.ground, clock.is_night
 
   let_go()
 }
@@ -41,7 +43,7 @@ pub fn choose(place: Place) {
   if @held is some(from) {
     let_go()
     game.rearrange(from, place)
-  } else if game.current.ground.at(place) is not none {
+  } else if shown.ground.at(place) is not none {
     @held = place
   }
 }
@@ -60,7 +62,7 @@ pub fn press_at(pointer: Int, at: Point) {
   if @dragged_to is not none { return }
   @was_dragged = false
   place = plan.place_near(at) else return
-  if game.can_arrange and game.current.ground.at(place) is not none {
+  if game.can_arrange and shown.ground.at(place) is not none {
     @press = Press { pointer, place, start: at }
   }
 }

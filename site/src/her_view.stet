@@ -5,15 +5,15 @@ import ./art/item_art { ItemArt }
 import ./art/perspective { Sight, even_spread }
 import ./art/plan { Point, height, width }
 import ./art/wish_art { WishMark }
-import ./game
 import ./rules/places { stage_size }
+import ./shown
 import ./wording { wish_name }
 
 pub view HerView() {
-  live seen = perspective.sights(game.ground)
-  live pride = game.current.taste.pride(game.ground)
+  live seen = perspective.sights(shown.ground)
+  live pride = shown.season.taste.pride(shown.ground)
   live shown_off = @seen.first_where(sight => sight.spot == @pride)
-  live wish_words = game.wish.map(wish => ". She wishes for {wish_name(wish)}.") else ""
+  live wish_words = shown.wish.map(wish => ". She wishes for {wish_name(wish)}.") else ""
 
   <div class="frame">
     <svg
@@ -97,8 +97,8 @@ view Seen(sight: Sight, is_shown_off: Bool) {
 
 // The ring goes around whatever is in the spot.
 view WishedSpot() {
-  wish = game.wish else return
-  bulk = game.ground.at(wish.spot)?.look.bulk else :small
+  wish = shown.wish else return
+  bulk = shown.ground.at(wish.spot)?.look.bulk else :small
 
   <WishMark
     color={wish.color}

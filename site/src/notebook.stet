@@ -4,12 +4,13 @@ import ./game
 import ./rules/guesses { Guess }
 import ./rules/items { Bulk, Color, Kind, Look }
 import ./rules/places { Wedge, row_count }
+import ./shown
 
 pub view Notebook() {
   <section class="notebook">
     <header>
       <h2>"Field notes"</h2>
-      if game.current.is_over() {
+      if shown.season.is_over() {
         <p class="unforced-only">"The dark boxes show what he really wanted."</p>
         <p class="forced-only">"The filled boxes show what he really wanted."</p>
       } else {
@@ -65,21 +66,21 @@ view Treasures() {
 }
 
 view Box(guess: Guess, label: Str, children: view()) {
-  live sightings = guess.sightings(game.current.nights)
-  live is_over = game.current.is_over()
-  live is_truth = @is_over and guess.is_right(game.current.taste)
+  live sightings = guess.sightings(shown.season.nights)
+  live is_over = shown.season.is_over()
+  live is_truth = @is_over and guess.is_right(shown.season.taste)
 
   <button
     class="plain box"
     class.truth={@is_truth}
-    class.mistake={@is_over and not @is_truth and game.guesses.has(guess)}
+    class.mistake={@is_over and not @is_truth and shown.guesses.has(guess)}
     disabled={@is_over}
     title={label}
     aria-label={if @is_truth { "It's true that {label}" } else { label }}
     aria-description={
       if @sightings > 0 { "seen {@sightings.with_noun("time", "times")}" } else { none }
     }
-    aria-pressed={game.guesses.has(guess)}
+    aria-pressed={shown.guesses.has(guess)}
     on.click={game.toggle_guess(guess)}
   >
     children()

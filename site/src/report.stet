@@ -1,21 +1,22 @@
 // The morning's news.
 import ./art/item_art { Thumbnail }
-import ./game
+import ./clock
 import ./rules/night { Night, moves_per_night }
 import ./rules/season { last_day }
 import ./rules/wishes { first_wish_day }
+import ./shown
 import ./wishing { TodaysWish, WishOutcome }
 import ./wording
 
 pub view Report() {
   <section class="report" aria-live="polite">
-    if game.is_night {
+    if clock.is_night {
       <h2>"Night falls"</h2>
       <p>"He waits until you've gone, and then has a look at what you've done."</p>
-    } else if game.current.nights.last() is some(night) {
+    } else if shown.season.nights.last() is some(night) {
       <h2>{wording.verdict(night)}</h2>
       <Corrections night={night}/>
-      <WishOutcome day={game.current.day()}/>
+      <WishOutcome day={shown.season.day()}/>
       <Company/>
     } else {
       <Welcome/>
@@ -32,12 +33,12 @@ view Welcome() {
   </p>
   <p>
     "But each night he makes up to {moves_per_night} corrections. Lay something out, and see what he undoes."
-    if game.current.has_wishes() { " From day {first_wish_day} she'll have wishes of her own." }
+    if shown.season.has_wishes() { " From day {first_wish_day} she'll have wishes of her own." }
   </p>
 }
 
 view Company() {
-  names = game.current.onlookers().map(who => who.label)
+  names = shown.season.onlookers().map(who => who.label)
 
   if names.is_empty() { return }
   <p class="aside">

@@ -6,12 +6,14 @@ import ./art/plan { Point }
 import ./art/scenery { Clearing }
 import ./art/wish_art { WishMark }
 import ./chalk { Chalk }
+import ./clock
 import ./ending { Bride }
 import ./game
 import ./hand
 import ./pieces { Piece, pieces_of }
 import ./rules/places { Place, basket_start, place_count }
 import ./rules/visitor
+import ./shown
 import ./tracks { Tracks }
 import ./wording
 import ./young_males { Onlookers }
@@ -21,7 +23,7 @@ pub view Stage() {
   <svg
     class="scene stage"
     class.open={game.can_arrange}
-    class.night={game.is_night}
+    class.night={clock.is_night}
     class.holding={hand.held is not none}
     viewBox="0 0 {plan.width} {plan.height}"
     role="group"
@@ -37,15 +39,15 @@ pub view Stage() {
     <g class="actors" aria-hidden="true">
       <rect class="darkness" width={plan.width} height={plan.height}/>
       <Fireflies/>
-      for piece in pieces_of(game.ground, game.heap) { <Lying piece={piece}/> }
-      if game.wish is some(wish) {
+      for piece in pieces_of(shown.ground, shown.heap) { <Lying piece={piece}/> }
+      if shown.wish is some(wish) {
         <WishMark color={wish.color} at={plan.point_of(wish.spot)} radius={40.0}/>
       }
-      if not game.is_night {
+      if not clock.is_night {
         <g class="tracks"><Tracks/></g>
         <Onlookers/>
       }
-      if visitor.is_won(game.current) { <Bride/> }
+      if visitor.is_won(shown.season) { <Bride/> }
       <Owner/>
       <Dragged/>
     </g>
@@ -81,12 +83,12 @@ view Places() {
     <g
       id="place-{place}"
       class="place"
-      class.filled={game.ground.at(place) is not none}
+      class.filled={shown.ground.at(place) is not none}
       class.target={hand.drop_target == place}
       transform="translate({plan.point_of(place).pair()})"
       role="button"
       tabindex={if place == @tab_stop { 0 } else { -1 }}
-      aria-label={wording.place_label(game.ground, place, game.wish)}
+      aria-label={wording.place_label(shown.ground, place, shown.wish)}
       aria-pressed={hand.held == place}
       on.click={
         // A screen reader's click has no position, so the picture's own handler won't do.
@@ -123,14 +125,14 @@ view Lying(piece: Piece) {
 }
 
 view Owner() {
-  <g class="owner" style.transform="translate({game.pose.at.x}px, {game.pose.at.y}px)">
+  <g class="owner" style.transform="translate({shown.pose.at.x}px, {shown.pose.at.y}px)">
     <circle class="moonlight" r="78"/>
-    <g class="facing" class.right={game.pose.faces_right}><Bird plumage={:satin}/></g>
+    <g class="facing" class.right={shown.pose.faces_right}><Bird plumage={:satin}/></g>
   </g>
 }
 
 view Fireflies() {
-  if game.is_night {
+  if clock.is_night {
     for i in 0..16 {
       <circle
         class="firefly"

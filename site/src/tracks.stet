@@ -3,15 +3,15 @@ import ./art/item_art { ItemArt }
 import ./art/numbering { number_radius, place_numbers }
 import ./art/plan { Point }
 import ./art/track { Track, tracks_of }
-import ./game
 import ./rules/moves { Move }
 import ./rules/night { Night }
+import ./shown
 
 pub view Tracks() {
-  if game.was_put_back { return }
+  if shown.was_put_back { return }
 
-  night = game.current.nights.last() else return
-  tracks = tracks_of(night, game.current.heap.size - night.rejected().size)
+  night = shown.season.nights.last() else return
+  tracks = tracks_of(night, shown.season.heap.size - night.rejected().size)
   remaining =
     List.filled_by(tracks.size, i => i).filter(i => not is_rubbed_out(night.moves[i], night))
 
@@ -24,12 +24,12 @@ pub view Tracks() {
 
 // A track is rubbed out when the player changes what's at its start. A trade's starts at both ends.
 fn is_rubbed_out(move: Move, night: Night) -> Bool {
-  move.legs().any(leg => game.ground.at(leg.from)?.id != night.dawn().at(leg.from)?.id)
+  move.legs().any(leg => shown.ground.at(leg.from)?.id != night.dawn().at(leg.from)?.id)
 }
 
 view TrackArt(move: Move, track: Track) {
   <g class="track">
-    if not move.is_trade() and game.ground.at(move.from) is none { <Ghost move={move}/> }
+    if not move.is_trade() and shown.ground.at(move.from) is none { <Ghost move={move}/> }
     <path class="dots" d={track.path()}/>
     for i, tip in track.tips() key i { <Arrow tip={tip} heading={track.heading_at(tip)}/> }
   </g>

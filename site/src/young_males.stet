@@ -1,12 +1,12 @@
 // The apprentices, at home on their practice stages and on their visits to ours.
 import ./art/bird_art { Bird }
 import ./art/miniature { Miniature }
-import ./game
 import ./rules/apprentices { Apprentice, Youngster }
+import ./shown
 
 pub view YoungMales() {
   <div class="young-males">
-    for apprentice in game.current.apprentices key apprentice.who {
+    for apprentice in shown.season.apprentices key apprentice.who {
       <YoungMale apprentice={apprentice}/>
     }
   </div>
@@ -18,7 +18,7 @@ view YoungMale(apprentice: Apprentice) {
       <svg viewBox="-4 -22 146 120" aria-hidden="true"><Bird plumage={:olive}/></svg>
       <h3>{apprentice.who.label}</h3>
       <p>{progress(apprentice)}</p>
-      if apprentice.next_visit(game.current.day()) is some(day) {
+      if apprentice.next_visit(shown.season.day()) is some(day) {
         <p>"He'll visit on day {day}."</p>
       }
     </div>
@@ -48,7 +48,7 @@ table lookout(who: Youngster) -> Str {
 }
 
 pub view Onlookers() {
-  for who in game.current.onlookers() key who {
+  for who in shown.season.onlookers() key who {
     <g class="onlooker" transform={lookout(who)}><Bird plumage={:olive}/></g>
   }
 }
