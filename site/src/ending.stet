@@ -1,7 +1,6 @@
 // The last dawn, and the way on to another season.
 import icons { Icon }
 import widgets/dialog
-import ./art/bird_art { Bird }
 import ./clock
 import ./game
 import ./rules/guesses { secret_count }
@@ -50,16 +49,4 @@ fn start_over() {
       is_destructive: true,
     )
   if is_sure { game.begin_season(leaving) }
-}
-
-// The female, in the picture of the stage, once she has chosen him.
-pub view Bride() {
-  <g class="bride">
-    <g transform="translate(524 586) scale(-0.9 0.9)"><Bird plumage={:olive}/></g>
-    for i in 0..3 {
-      <g transform="translate({528 + i * 18} {556 - i % 2 * 14})">
-        <path class="heart" d="M0 10C-20-4-8-18 0-7 8-18 20-4 0 10" style.animation-delay="{-i}s"/>
-      </g>
-    }
-  </g>
 }

@@ -1,5 +1,3 @@
-.sunlight { filter: blur(60px); opacity: .75 }
-.twigs { fill: none; stroke-linecap: round }
 .halo { fill: #fff6c9; filter: blur(1.6px); opacity: .75 }
 
 .caption {

@@ -1,13 +1,13 @@
 // The picture of the stage, where the player arranges things.
 import ./arrows { Direction }
 import ./art/bird_art { Bird }
-import ./art/item_art { ItemArt }
+import ./art/bride_art { Bride }
+import ./art/item_art { ItemArt, scale_for }
 import ./art/plan { Point }
 import ./art/scenery { Clearing }
 import ./art/wish_art { WishMark }
 import ./chalk { Chalk }
 import ./clock
-import ./ending { Bride }
 import ./game
 import ./hand
 import ./pieces { Piece, pieces_of }
@@ -117,7 +117,7 @@ view Lying(piece: Piece) {
     class.discarded={piece.place is none}
     class.held={@is_held}
     class.dragged={@is_held and hand.dragged_to is not none}
-    style.transform="translate({@at.x}px, {@at.y}px) scale({piece.radius / 10.0})"
+    style.transform="translate({@at.x}px, {@at.y}px) scale({scale_for(piece.radius)})"
   >
     <g><ItemArt item={piece.item}/></g>
     if piece.item.is_wilted() and piece.place is not none { <circle class="wilt-mark" r="12"/> }
@@ -150,7 +150,7 @@ view Dragged() {
   at = hand.dragged_to else return
   item = hand.held_item else return
 
-  <g transform="translate({at.pair()}) scale({plan.radius_of(item.look.bulk) / 10.0})">
+  <g transform="translate({at.pair()}) scale({scale_for(plan.radius_of(item.look.bulk))})">
     <ItemArt item={item}/>
   </g>
 }

@@ -1,5 +1,5 @@
 // The tracks that show, by day, what he did last night.
-import ./art/item_art { ItemArt }
+import ./art/item_art { ItemArt, scale_for }
 import ./art/numbering { number_radius, place_numbers }
 import ./art/plan { Point }
 import ./art/track { Track, tracks_of }
@@ -37,7 +37,7 @@ view TrackArt(move: Move, track: Track) {
 
 // A faint copy of the object, where he picked it up.
 view Ghost(move: Move) {
-  scale = plan.radius_of(move.item.look.bulk) / 10.0
+  scale = scale_for(plan.radius_of(move.item.look.bulk))
 
   <g class="ghost-item" transform="translate({plan.point_of(move.from).pair()}) scale({scale})">
     <ItemArt item={move.item}/>

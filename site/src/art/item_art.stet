@@ -1,5 +1,11 @@
-// Drawings of the objects. Each is centered on the origin, and has a radius of about 10.
+// Drawings of the objects. Each is centered on the origin.
 import ../rules/items { Item, Kind, Look }
+
+// The shapes below all reach about this far.
+const drawn_radius = 10.0
+
+// Returns how much to scale a drawing by, to give it this radius.
+pub fn scale_for(radius: F64) -> F64 { radius / drawn_radius }
 
 pub view ItemArt(item: Item) {
   <LookArt look={item.look} is_wilted={item.is_wilted()} tilt={item.id * 47 % 70 - 35}/>

@@ -75,3 +75,5 @@ pub fn sector(near: F64, far: F64, left: F64, right: F64) -> Text {
     + " A{outer} {outer} 0 0 1 {on_fan(far, right).pair()} L{on_fan(near, right).pair()}"
     + " A{inner} {inner} 0 0 0 {on_fan(near, left).pair()}Z"
 }
+
+pub fn stage_outline() -> Text { sector(-0.5, 3.45, -0.45, 7.45) }

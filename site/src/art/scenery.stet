@@ -1,7 +1,7 @@
 // The parts of the stage's picture that never change.
 import ../rules/places { Wedge, row_count }
 import ./foliage { Wall, fern, leaves, straw, twigs }
-import ./plan { Point, height, on_fan, sector, width }
+import ./plan { Point, height, on_fan, stage_outline, width }
 
 pub view Clearing() {
   <rect width={width} height={height} fill="#2f3520"/>
@@ -9,8 +9,8 @@ pub view Clearing() {
   <path d={leaves(2, 150, 0.0, height, 44.0)} fill="#5b4a27"/>
   <path d={leaves(3, 130, 0.0, height, 40.0)} fill="#38492a"/>
   <ellipse cx="480" cy="600" rx="170" ry="170" fill="#7d6340"/>
-  <path class="mat edge" d={sector(-0.5, 3.45, -0.45, 7.45)}/>
-  <path class="mat" d={sector(-0.5, 3.45, -0.45, 7.45)}/>
+  <path class="mat edge" d={stage_outline()}/>
+  <path class="mat" d={stage_outline()}/>
   <path class="straw" d={straw(4, 520)} stroke="#c4a56e"/>
   <path class="straw" d={straw(5, 380)} stroke="#75593a"/>
   <Ferns/>

@@ -2,6 +2,8 @@
 import ../rules/items { Color }
 import ./plan { Point }
 
+pub const heart_outline = "M0 10C-20-4-8-18 0-7 8-18 20-4 0 10"
+
 // A ring with a heart on its rim. It's drawn over the objects, so that nothing can hide it.
 pub view WishMark(color: Color, at: Point, radius: F64) {
   <g class="wish-mark tint-{color.name}" transform="translate({at.pair()})">
@@ -17,5 +19,5 @@ pub view WishIcon(color: Color) {
 }
 
 view Heart() {
-  <path class="heart" d="M0 10C-20-4-8-18 0-7 8-18 20-4 0 10"/>
+  <path class="heart" d={heart_outline}/>
 }
