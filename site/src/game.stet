@@ -12,13 +12,15 @@ pub type Save {
   pub readonly season: Season,
   pub readonly guesses: List<Guess> = [],
   // The last day on which the player put things back, which rubs out that day's tracks.
-  pub readonly put_back_on: Int? = none,
+  put_back_on: Int? = none,
 }
   claim agree(@guesses)
 
 pub Save is Json
 
 pub fn Save.new(season: Season) -> Save { Save { season } }
+
+pub fn Save.was_put_back_on(self, day: Int) -> Bool { @put_back_on == day }
 
 fn new_seed() -> Int { Random.below(1_000_000_000) }
 

@@ -14,4 +14,4 @@ pub live pose = clock.playing?.pose() else at_rest
 
 pub live wish = @season.wish_on(@season.day())
 pub live guesses = game.latest.guesses
-pub live was_put_back = game.latest.put_back_on == @season.day()
+pub live was_put_back = game.latest.was_put_back_on(@season.day())
