@@ -1,4 +1,5 @@
-// Measures of a number's position, which have their own figures and share no code with the search.
+// Measures of where a number lies. They keep figures of their own, apart from the search that they
+// check.
 import ../rules/places
 import ./plan { Point }
 import ./track { Track }
