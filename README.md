@@ -19,7 +19,7 @@ These steps work with any bird. If you've played before, press "Start over" firs
 1. It's "Day 1 of 10". A storm has left eight objects on the stage, and your basket has six finds.
 2. Click a find. The line under the picture asks where it should go. Click an empty spot, and it goes there.
 3. Press "Let night fall". The line says "Hush. He's at work." Watch him, or press "Skip to dawn".
-4. It's "Day 2 of 10". The report lists his moves, and there's at least one, since the storm always leaves something that bothers him. Each move has left a dotted **track** on the stage, with its number. Under the report is how long she stayed, and your basket has six new finds.
+4. It's "Day 2 of 10". A report of the night lists his moves, and there's at least one, since the storm always leaves something that bothers him. Each move has left a dotted **track** on the stage, with its number. Under the report is how long she stayed, and your basket has six new finds.
 5. Look at where he took things, and make a guess in the **field notes**. Tick the box for blue under "far left", and that wedge is chalked in blue.
 
 ## The rules
@@ -92,7 +92,7 @@ An object on the stage earns 1 point, 5 more in its wedge, 4 more in a row of it
 ### Known limits
 
 - Stet's pages are experimental, and this one has only been tried in Chromium.
-- A save that can't be read gets no notice. The page shows a new first morning, which differs on each reload until it's played. The first move sets the old text aside, under the key `bowerbird.unread`.
+- A save that can't be read gets no notice. The page shows a new first morning, which differs on each reload until it's played. Your first change sets the old text aside, under the key `bowerbird.unread`.
 - An older version of the page may not read a newer save.
 - The diary's pictures show only what was fresh.
 - A move's number can lie on an object that he later moved there. Where three short tracks crowd together, it can also lie on part of an arrow or a large object's rim.
