@@ -64,7 +64,7 @@ pub fn is_won(season: Season) -> Bool {
   claim result
     == (season.day() == 10
       and stay_on(season, 10) is some(last)
-      and last.seconds() >= if season.has_wishes() { 400 } else { 300 })
+      and last.score + 20 * last.granted >= if season.has_wishes() { 400 } else { 300 })
 
   season.is_over()
     and latest_stay(season) is some(stay)
